@@ -1,0 +1,17 @@
+# Notes
+
+## Open questions
+- **What is 0^0?** The spec doesn't say. It's 1 here, as is usual for whole numbers.
+- **How tall is too tall?** The spec gives no number. A first digit takes a logarithm with as many
+  places as the exponent has digits, so by default an exponent may have a million digits. That
+  admits 7^7^7^7, but not 8^8^8^8. An option moves the line.
+
+## Rules that must always hold
+1. The last digits that I'm shown are those of the full number, however tall the tower is.
+2. Last digits keep their leading zeros, and a short number gets no zeros that it doesn't have.
+3. The first digits and the length that I'm shown are those of the full number. They're never
+   rounded or guessed, and appear only when the lower and the upper bound agree on them.
+4. A base that shares a factor with ten is handled as exactly as any other, even where the number
+   lies right on a power of ten.
+5. If a tower is too tall for its beginning to be known, I'm told so, and still get its last digits.
+6. My expression is read as a mathematician would read it, or else it's refused.
