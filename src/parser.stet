@@ -1,0 +1,43 @@
+// Reads an expression from text.
+//
+//     product = tower { "*" tower }
+//     tower   = operand [ "^" tower ]
+//     operand = digits | "(" product ")"
+import big { Nat }
+import scan { Scanner }
+import system
+import ./expression { Expression }
+
+const digits = ascii_set("0123456789")
+
+pub fn parse(text: Str) -> Expression {
+  var input = scan.new(text)
+  expression = parse_product(edit input)
+  if input.skip_to_token() is not none { fail input.error("expected * or ^") }
+
+  expression
+}
+
+fn parse_product(edit input: Scanner) -> Expression {
+  var product = parse_tower(edit input)
+  while input.eat_token("*") { product = :product(product, parse_tower(edit input)) }
+  product
+}
+
+fn parse_tower(edit input: Scanner) -> Expression {
+  base = parse_operand(edit input)
+  if input.eat_token("^") { :power(base, parse_tower(edit input)) } else { base }
+}
+
+fn parse_operand(edit input: Scanner) -> Expression {
+  if input.eat_token("(") {
+    inner = parse_product(edit input)
+    if not input.eat_token(")") { fail input.error("expected *, ^ or )") }
+    return inner
+  }
+
+  number = Nat.parse_decimal(input.eat_word(digits), system.no_limit)
+    else fail input.error("expected a whole number or (")
+
+  :number(number)
+}
