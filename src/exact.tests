@@ -1,0 +1,25 @@
+import ./model { Sample, full_value }
+import ./parser { parse }
+
+test "a value is found exactly when it fits" (sample: Sample, spare_bits: u8) {
+  expression = sample.expression()
+  value = full_value(expression) else return
+  bits = value.bit_length()
+  expect evaluate(expression, max(bits, 1) + spare_bits) == value
+  if bits > 1 { expect evaluate(expression, bits - 1) is none }
+}
+
+test "a tower is given up on" {
+  expect evaluate(parse("9^9^9^9"), 1000) is none
+  expect evaluate(parse("2^2^64"), 1000) is none
+}
+
+test "a zero or a one brings any tower down" {
+  expect evaluate(parse("0 * 9^9^9^9"), 8) == nat(0)
+  expect evaluate(parse("9^9^9^9 * 0"), 8) == nat(0)
+  expect evaluate(parse("0^9^9^9^9"), 8) == nat(0)
+  expect evaluate(parse("1^9^9^9^9"), 8) == nat(1)
+  expect evaluate(parse("(9^9^9^9)^0"), 8) == nat(1)
+  expect evaluate(parse("7^1^9^9^9^9"), 8) == nat(7)
+  expect evaluate(parse("0^0"), 8) == nat(1)
+}

@@ -1,0 +1,22 @@
+// Shorthands for big natural numbers.
+import big { Nat }
+
+pub fn nat(n: Int) -> Nat {
+  require n >= 0
+  claim result.value() == n
+
+  Nat.from_u64(u64(n))
+}
+
+pub fn is_one(n: Nat) -> Bool {
+  claim result == (n.value() == 1)
+
+  n.to_u64() == 1
+}
+
+// This is for a number that's known to be small.
+pub fn to_int(n: Nat) -> Int {
+  claim result == n.value()
+
+  Int(n.to_u64() else panic("the number fits in an Int"))
+}
