@@ -10,3 +10,9 @@ test "a bad expression is refused" with scenarios {
     expect run_command("").exit_code == 2
   })
 }
+
+test "the last digits are printed" with scenarios {
+  with_tool(() => {
+    expect run_command("9^9^9 --last 10") == CommandResult { stdout: "2627177289\n" }
+  })
+}

@@ -20,3 +20,9 @@ pub fn to_int(n: Nat) -> Int {
 
   Int(n.to_u64() else panic("the number fits in an Int"))
 }
+
+pub fn remainder(n: Nat, divisor: Nat) -> Nat {
+  claim divisor.value() > 0 and result.value() == n.value() % divisor.value()
+
+  (n.div_rem(divisor) else panic("the divisor isn't zero")).remainder
+}

@@ -1,0 +1,42 @@
+import ./model { Sample, full_value }
+import ./parser { parse }
+
+type FewDigits = Int where 1 <= it <= 80
+
+test "the last digits are those of the full number" (sample: Sample, count: FewDigits) {
+  expression = sample.expression()
+  value = full_value(expression) else return
+  expect last_digits(expression, count) == value.decimal().last_bytes(count)
+}
+
+test "shrinking an exponent changes no digit" (base: Sample, exponent: Sample, count: FewDigits) {
+  base_value = full_value(base.expression()) else return
+  exponent_value = (full_value(exponent.expression()) else return).mul(nat(3).pow(50))
+  if base_value.bit_length() <= 1 or exponent_value.is_zero() { return }
+
+  expected = big.pow_mod(base_value, exponent_value, nat(10).pow(count)) else panic("it's small")
+  tower: Expression = :power(base.expression(), :product(exponent.expression(), parse("3^50")))
+  expect last_digits(tower, count) == expected.decimal().pad_start(count, '0')
+}
+
+test "an exponent that's a whole number of cycles isn't taken for zero" {
+  expect last_digits(parse("2^10^100"), 10) == "1787109376"
+  expect last_digits(parse("5^10^100"), 10) == "8212890625"
+  expect last_digits(parse("10^10^100"), 10) == "0000000000"
+}
+
+test "last digits keep their leading zeros, and a short number gets none" {
+  expect last_digits(parse("7^10^12"), 10) == "0000000001"
+  expect last_digits(parse("2^10"), 3) == "024"
+  expect last_digits(parse("2^10"), 5) == "1024"
+  expect last_digits(parse("2^10"), 1_000_000_000_000) == "1024"
+  expect last_digits(parse("0 * 9^9^9^9"), 5) == "0"
+}
+
+test "well-known towers" {
+  expect last_digits(parse("9^9^9"), 10) == "2627177289"
+  expect last_digits(parse("2^2^2^2^2"), 10) == "5719156736"
+
+  // Any tower of threes that's tall enough ends as Graham's number does.
+  expect last_digits(parse("3^".repeat(100) + "3"), 20) == "04575627262464195387"
+}
