@@ -24,5 +24,21 @@ pub fn to_int(n: Nat) -> Int {
 pub fn remainder(n: Nat, divisor: Nat) -> Nat {
   claim divisor.value() > 0 and result.value() == n.value() % divisor.value()
 
-  (n.div_rem(divisor) else panic("the divisor isn't zero")).remainder
+  divide(n, divisor).remainder
+}
+
+pub fn quotient(n: Nat, divisor: Nat) -> Nat {
+  claim divisor.value() > 0 and result.value() == n.value() / divisor.value()
+
+  divide(n, divisor).quotient
+}
+
+pub fn divide(n: Nat, divisor: Nat) -> big.NatDivision {
+  n.div_rem(divisor) else panic("the divisor isn't zero")
+}
+
+pub fn subtract(n: Nat, less: Nat) -> Nat {
+  claim result.value() == n.value() - less.value()
+
+  n.checked_sub(less) else panic("the difference isn't negative")
 }

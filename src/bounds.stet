@@ -1,0 +1,96 @@
+// Fixed-point numbers of any length, with a lower and an upper bound. Every step rounds the lower
+// bound down and the upper one up, so too few places can leave a question open, but can't give a
+// wrong answer.
+import big { Nat, power }
+import ./naturals { divide, nat, quotient, subtract }
+
+// A real number that's at least low / 2^places, and at most high / 2^places.
+pub data Bounds { low: Nat, high: Nat, places: Size }
+
+pub fn Bounds.exact(n: Nat, places: Size) -> Bounds {
+  Bounds { low: n.shl(places), high: n.shl(places), places }
+}
+
+pub fn Bounds.of_fraction(numerator: Nat, denominator: Nat, places: Size) -> Bounds {
+  claim result.places == places
+  claim result.low.value() * denominator.value()
+    <= numerator.value() * power(2, places)
+    <= result.high.value() * denominator.value()
+
+  division = divide(numerator.shl(places), denominator)
+  Bounds { low: division.quotient, high: rounded_up(division), places }
+}
+
+pub fn Bounds.add(self, other: Bounds) -> Bounds {
+  require @places == other.places
+
+  Bounds { low: @low.add(other.low), high: @high.add(other.high), places: @places }
+}
+
+pub fn Bounds.times(self, n: Nat) -> Bounds {
+  Bounds { low: @low.mul(n), high: @high.mul(n), places: @places }
+}
+
+// The product has as many places as `self`.
+pub fn Bounds.mul(self, other: Bounds) -> Bounds {
+  claim result.places == @places
+  claim result.low.value() * power(2, other.places) <= @low.value() * other.low.value()
+  claim result.high.value() * power(2, other.places) >= @high.value() * other.high.value()
+
+  Bounds {
+    low: @low.mul(other.low).shr(other.places),
+    high: shift_rounding_up(@high.mul(other.high), other.places),
+    places: @places,
+  }
+}
+
+// The quotient has as many places as `self`.
+pub fn Bounds.div(self, other: Bounds) -> Bounds {
+  claim result.places == @places
+  claim result.low.value() * other.high.value() <= @low.value() * power(2, other.places)
+  claim result.high.value() * other.low.value() >= @high.value() * power(2, other.places)
+
+  Bounds {
+    low: quotient(@low.shl(other.places), other.high),
+    high: rounded_up(divide(@high.shl(other.places), other.low)),
+    places: @places,
+  }
+}
+
+pub fn Bounds.shortened(self, places: Size) -> Bounds {
+  require places <= @places
+  claim result.places == places
+  claim result.low.value() * power(2, @places - places) <= @low.value()
+  claim result.high.value() * power(2, @places - places) >= @high.value()
+
+  dropped = @places - places
+  Bounds { low: @low.shr(dropped), high: shift_rounding_up(@high, dropped), places }
+}
+
+// Returns the number's whole part, or none if the two bounds disagree about it.
+pub fn Bounds.whole_part(self) -> Nat? {
+  claim if result is some(whole) {
+    whole.value() * power(2, @places) <= @low.value()
+      and @high.value() < (whole.value() + 1) * power(2, @places)
+  } else {
+    @low.value() / power(2, @places) != @high.value() / power(2, @places)
+  }
+
+  whole = @low.shr(@places)
+  if whole.compare(@high.shr(@places)) == 0 { whole } else { none }
+}
+
+pub fn Bounds.minus(self, n: Nat) -> Bounds {
+  scaled = n.shl(@places)
+  Bounds { low: subtract(@low, scaled), high: subtract(@high, scaled), places: @places }
+}
+
+fn rounded_up(division: big.NatDivision) -> Nat {
+  division.quotient.add(nat(Int(not division.remainder.is_zero())))
+}
+
+fn shift_rounding_up(n: Nat, bits: Size) -> Nat {
+  claim result.value() * power(2, bits) >= n.value()
+
+  n.shr(bits).add(nat(Int(not n.low_bits(bits).is_zero())))
+}
