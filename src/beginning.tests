@@ -1,0 +1,63 @@
+import ./model { Sample, full_value }
+import ./parser { parse }
+
+type FewDigits = Int where 1 <= it <= 80
+
+test "the length and first digits are those of the full number" (sample: Sample, count: FewDigits) {
+  expression = sample.expression()
+  all_digits = (full_value(expression) else return).decimal()
+  expect find(expression, count, 1000)
+    == Beginning { digits: all_digits.first_bytes(count), length: nat(all_digits.size) }
+}
+
+type Base = Int where 2 <= it <= 1100
+type Exponent = Int where 0 <= it <= 1500
+
+test "with too few places, the bounds disagree or are right" (
+  base: Base,
+  exponent: Exponent,
+  count: FewDigits,
+  places: u8,
+) {
+  all_digits = nat(base).pow(exponent).decimal()
+  core = [Power { base: nat(base), exponent: nat(exponent) }]
+  if agreed_beginning(core, count, 8 + Int(places)) is some(found) {
+    expect found.digits == all_digits.pad_end(count, '0').first_bytes(count)
+    expect found.length == nat(all_digits.size)
+  }
+}
+
+fn summary(text: Str, count: DigitCount = 20) -> Text {
+  found = find(parse(text), count, 100_000) else return "too tall"
+  "{found.digits} of {found.length}"
+}
+
+// The expected digits come from Python's mpmath.
+test "well-known numbers" {
+  expect summary("7^10^12") == "18064698276674137949 of 845098040015"
+  expect summary("9^9^9") == "42812477317574704803 of 369693100"
+  expect summary("3^3^3^3") == "12580142906274913178 of 3638334640025"
+  expect summary("5^5^5^5").starts_with("11110288081799974452 of 13357404838721369832")
+  expect summary("2^2^2^2^2^2").starts_with("21200387288082119848 of 60312260626302953715")
+}
+
+test "a base that shares a factor with ten is handled as exactly as any other" {
+  expect summary("2^10^12") == "95762442314927432848 of 301029995664"
+  expect summary("20^10^12") == "95762442314927432848 of 1301029995664"
+  expect summary("10^10^12", 5) == "10000 of 1000000000001"
+  expect summary("2^10^12 * 5^10^12", 5) == "10000 of 1000000000001"
+  expect summary("8^10^12 * 125^1000000000001 * 3", 5) == "37500 of 3000000000003"
+}
+
+test "a number that's a hair from a power of ten falls on the right side of it" {
+  expect summary("9".repeat(200) + "^10^12", 5) == "99999 of 200000000000000"
+  expect summary("1" + "0".repeat(199) + "1^10^12", 5) == "10000 of 200000000000001"
+  expect summary("3 * " + "3".repeat(500), 5) == "99999 of 500"
+}
+
+test "a tower is too tall unless something brings it down" {
+  expect summary("9^9^9^9") == "too tall"
+  expect summary("3^3^3^3^3") == "too tall"
+  expect summary("0 * 9^9^9^9") == "0 of 1"
+  expect summary("(9^9^9^9)^0 * 10^30", 5) == "10000 of 31"
+}
