@@ -1,26 +1,48 @@
 // ends [OPTIONS] EXPRESSION
+//
+// Exits with 0 if it gave what can be established, even for a tower that's too tall, and with 2 for
+// a bad expression or option.
 import cli
 import io
 import system
 import ./digits { DigitCount }
-import ./ending
 import ./parser
+import ./report
 
-// Gives the last digits of a number that is too large to write out.
+// Gives the length, first digits and last digits of a number that's too large to write out.
 data Options {
-  expression: Text,       // whole numbers with *, ^ and parentheses, as in '3 * 7^10^12'
+  expression: Text,  // whole numbers with *, ^ and parentheses, as in '3 * 7^10^12'
+  first: DigitCount = 20,  // how many first digits to give
   last: DigitCount = 20,  // how many last digits to give
+  full_length: Bool,  // give every digit of a length that is itself very long
+  max_exponent_digits: DigitCount = 1_000_000,  // a tower with a longer exponent is too tall
 }
 
-Options is cli.Cli { expression as "EXPRESSION", last as "-l --last N" }
+Options is cli.Cli {
+  expression as "EXPRESSION",
+  first as "-f --first N",
+  last as "-l --last N",
+  max_exponent_digits as "--max-exponent-digits N"
+}
 
 fn main() -> u8 {
-  options = cli.read<Options>("ends") catch e { return cli.report(e) }
-  expression = parser.parse(options.expression) catch e {
-    position = options.expression[..e.offset].char_count() + 1
+  Options { expression, first, last, full_length, max_exponent_digits } = cli.read<Options>(
+    "ends"
+  ) catch e {
+    return cli.report(e)
+  }
+
+  parsed = parser.parse(expression) catch e {
+    position = expression[..e.offset].char_count() + 1
     return io.report(2, "ends: character {position}: {system.unquoted_line(e.message)}")
   }
 
-  Console.print(ending.last_digits(expression, options.last))
+  Console.print(report.describe(parsed, report.Request {
+    first,
+    last,
+    full_length,
+    max_exponent_digits,
+  }))
+
   0
 }

@@ -3,16 +3,58 @@ import server/scenarios { CommandResult, run_command }
 
 fn with_tool(scene: fn()) { scenarios.run(main, autostart: false, scene) }
 
-test "a bad expression is refused" with scenarios {
+fn answer(length: Str, first: Str, last: Str) -> CommandResult {
+  CommandResult { stdout: "length: {length}\nfirst:  {first}\nlast:   {last}\n" }
+}
+
+test "seven to the trillionth power" with scenarios {
   with_tool(() => {
-    expect run_command("2+3")
-      == CommandResult { exit_code: 2, stderr: "ends: character 2: expected * or ^\n" }
-    expect run_command("").exit_code == 2
+    expect run_command("7^10^12")
+      == answer("845,098,040,015 digits", "18064698276674137949...", "...51280600000000000001")
+    expect run_command("7^1000000000000 -f 3 -l 5")
+      == answer("845,098,040,015 digits", "180...", "...00001")
   })
 }
 
-test "the last digits are printed" with scenarios {
+test "dots appear only where digits are left out" with scenarios {
   with_tool(() => {
-    expect run_command("9^9^9 --last 10") == CommandResult { stdout: "2627177289\n" }
+    expect run_command("2^10") == answer("4 digits", "1024", "1024")
+    expect run_command("2^10 --first 4 --last 3") == answer("4 digits", "1024", "...024")
+    expect run_command("10^3 --first 3 --last 4") == answer("4 digits", "100...", "1000")
+    expect run_command("999 --first 3 --last 3") == answer("3 digits", "999", "999")
+    expect run_command("0") == answer("1 digit", "0", "0")
+  })
+}
+
+test "a very long length is shortened, unless it's wanted in full" with scenarios {
+  with_tool(() => {
+    ends = "10000000000000000000...00000000000000000001"
+    expect run_command("10^10^100 -f 2 -l 2")
+      == answer("{ends} digits (a count that itself has 101 digits)", "10...", "...00")
+    expect run_command("10^10^100 -f 2 -l 2 --full-length")
+      == answer("10" + ",000".repeat(32) + ",001 digits", "10...", "...00")
+    expect run_command("10^10^49 -f 2 -l 2")
+      == answer("10" + ",000".repeat(15) + ",001 digits", "10...", "...00")
+  })
+}
+
+test "a tower that's too tall still has its last digits" with scenarios {
+  with_tool(() => {
+    too_tall = "unknown, as the tower is too tall (an exponent has more than"
+    expect run_command("9^9^9^9 -l 10")
+      == answer("unknown", "{too_tall} 1,000,000 digits)", "...1045865289")
+    expect run_command("9^9^9 -l 10 --max-exponent-digits 8")
+      == answer("unknown", "{too_tall} 8 digits)", "...2627177289")
+  })
+}
+
+test "a bad expression or option is refused" with scenarios {
+  with_tool(() => {
+    expect run_command("2+3")
+      == CommandResult { exit_code: 2, stderr: "ends: character 2: expected * or ^\n" }
+    for arguments in ["", "2 3", "-2", "2 --first 0", "2 --last -1", "2 --last 1000000000001"] {
+      result = run_command(arguments)
+      expect result.exit_code == 2 and result.stdout == ""
+    }
   })
 }

@@ -1,0 +1,53 @@
+// Words all that can be established about a number.
+import big { Nat }
+import ./beginning
+import ./digits { DigitCount }
+import ./ending
+import ./exact
+import ./expression { Expression }
+import ./naturals { is_one }
+
+// A length can itself run to pages. Past this many digits, only its two ends are shown.
+const longest_length = 50
+const length_end_digits = 20
+
+pub data Request {
+  first: DigitCount,
+  last: DigitCount,
+  max_exponent_digits: DigitCount,
+  full_length: Bool,
+}
+
+pub fn describe(expression: Expression, request: Request) -> Text {
+  (length, first) = describe_beginning(expression, request)
+  last = gap(expression, request.last) + ending.last_digits(expression, request.last)
+  "length: {length}\nfirst:  {first}\nlast:   {last}"
+}
+
+fn describe_beginning(expression: Expression, request: Request) -> (Text, Text) {
+  found = beginning.find(expression, request.first, request.max_exponent_digits) else {
+    limit = request.max_exponent_digits.with_noun("digit", "digits")
+    return ("unknown", "unknown, as the tower is too tall (an exponent has more than {limit})")
+  }
+
+  (
+    describe_length(found.length, request.full_length),
+    found.digits + gap(expression, request.first),
+  )
+}
+
+fn describe_length(length: Nat, in_full: Bool) -> Text {
+  if is_one(length) { return "1 digit" }
+
+  written = length.decimal()
+  if in_full or written.size <= longest_length { return "{written.with_commas()} digits" }
+
+  ends = "{written.first_bytes(length_end_digits)}...{written.last_bytes(length_end_digits)}"
+  "{ends} digits (a count that itself has {written.size.with_commas()} digits)"
+}
+
+// Dots stand for the digits that are left out, so there are none beside a whole number.
+fn gap(expression: Expression, shown: DigitCount) -> Str {
+  number = exact.evaluate(expression, digits.enough_bits(shown)) else return "..."
+  if digits.fits(number, shown) { "" } else { "..." }
+}
