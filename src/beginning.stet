@@ -12,7 +12,8 @@ import ./naturals { nat }
 const first_spare_places = 64
 
 // `digits` has as many as were asked for, or all of them if the number is shorter than that.
-pub data Beginning { digits: Text, length: Nat }
+// `length` is none if the number ends in too many zeros to count.
+pub data Beginning { digits: Text, length: Nat? }
 
 // Returns none if the tower is too tall, as it has an exponent with too many digits.
 pub fn find(
@@ -20,19 +21,24 @@ pub fn find(
   count: DigitCount,
   max_exponent_digits: DigitCount,
 ) -> Beginning? {
-  if written_out(expression, count) is some(beginning) { return beginning }
+  if written_out(expression, count) is some(whole) {
+    return Beginning { digits: whole.digits, length: whole.length }
+  }
 
   found = try factors.factor(expression, max_exponent_digits)
   core = written_out(product_of(found.core), count) else from_logarithm(found.core, count)
 
   // The number is longer than `count`, so if its core isn't, then zeros make up the rest.
-  Beginning { digits: core.digits.pad_end(count, '0'), length: core.length.add(found.zeros) }
+  Beginning { digits: core.digits.pad_end(count, '0'), length: found.zeros?.add(core.length) }
 }
 
+// The beginning of a number whose length is known.
+type Measured { digits: Text, length: Nat }
+
 // This only returns none for a number that has more than `count` digits.
-fn written_out(expression: Expression, count: DigitCount) -> Beginning? {
+fn written_out(expression: Expression, count: DigitCount) -> Measured? {
   all_digits = (try exact.evaluate(expression, digits.enough_bits(count))).decimal()
-  Beginning { digits: all_digits.first_bytes(count), length: nat(all_digits.size) }
+  Measured { digits: all_digits.first_bytes(count), length: nat(all_digits.size) }
 }
 
 fn product_of(powers: [Power]) -> Expression {
@@ -46,17 +52,17 @@ fn product_of(powers: [Power]) -> Expression {
 
 // The core has more than `count` digits, and doesn't end in 0. So it lies strictly between two
 // beginnings, and with enough places the bounds will agree.
-fn from_logarithm(core: [Power], count: DigitCount) -> Beginning {
+fn from_logarithm(core: [Power], count: DigitCount) -> Measured {
   var spare_places = first_spare_places
   loop {
     places = digits.enough_bits(count) + spare_places
-    if agreed_beginning(core, count, places) is some(beginning) { return beginning }
+    if agreed_beginning(core, count, places) is some(agreed) { return agreed }
     spare_places *= 2
   }
 }
 
 // Returns none if the bounds disagree about the length or about one of the digits.
-fn agreed_beginning(core: [Power], count: DigitCount, places: Size) -> Beginning? {
+fn agreed_beginning(core: [Power], count: DigitCount, places: Size) -> Measured? {
   (ln_core, ln10) = logarithms(core, places)
   log10_core = ln_core.div(ln10)
   whole_part = try log10_core.whole_part()
@@ -64,7 +70,7 @@ fn agreed_beginning(core: [Power], count: DigitCount, places: Size) -> Beginning
   // The core is 10^whole_part times this, which is from 1 to 10.
   mantissa = logarithm.exp(log10_core.minus(whole_part).mul(ln10))
   first = try mantissa.times(nat(10).pow(count - 1)).whole_part()
-  Beginning { digits: first.decimal(), length: whole_part.add(nat(1)) }
+  Measured { digits: first.decimal(), length: whole_part.add(nat(1)) }
 }
 
 // Returns ln(core) to this many places, and ln(10) to enough places to divide it by. An exponent

@@ -29,7 +29,7 @@ test "with too few places, the bounds disagree or are right" (
 
 fn summary(text: Str, count: DigitCount = 20) -> Text {
   found = find(parse(text), count, 100_000) else return "too tall"
-  "{found.digits} of {found.length}"
+  "{found.digits} of {found.length?.decimal() else "too many"}"
 }
 
 // The expected digits come from Python's mpmath.
@@ -60,4 +60,18 @@ test "a tower is too tall unless something brings it down" {
   expect summary("3^3^3^3^3") == "too tall"
   expect summary("0 * 9^9^9^9") == "0 of 1"
   expect summary("(9^9^9^9)^0 * 10^30", 5) == "10000 of 31"
+}
+
+test "a tower of tens has a beginning, however tall it is" {
+  expect summary("10^10^10^10", 5) == "10000 of too many"
+  expect summary("(2 * 50)^9^9^9^9 * 7^10^12", 5) == "18064 of too many"
+  expect summary("4^9^9^9 * 3 * (5^9^9^9)^2", 5) == "30000 of too many"
+  expect summary("1^9^9^9^9 * 7^10^12", 5) == "18064 of 845098040015"
+}
+
+test "twos and fives that don't pair up are too tall" {
+  expect summary("20^9^9^9") == "too tall"
+  expect summary("30^9^9^9") == "too tall"
+  expect summary("2^9^9^9 * 5^8^8^8") == "too tall"
+  expect summary("(2^9^9^9)^9^9^9 * 5^9^9^9") == "too tall"
 }

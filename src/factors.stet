@@ -8,38 +8,60 @@ import ./naturals { divide, is_one, nat, subtract }
 
 pub data Power { base: Nat, exponent: Nat }
 
-// A number is the product of its `core`, which doesn't end in 0, and 10^zeros.
-pub data Factors { core: List<Power>, zeros: Nat }
+// A number is the product of its `core`, which doesn't end in 0, and 10^zeros. A tower of tens can
+// have too many zeros to count, and then `zeros` is none.
+pub data Factors { core: List<Power>, zeros: Nat? }
 
-// Returns none if that takes an exponent with too many digits. The expression can't be zero.
+// An exponent is *tall* if it has more than `max_exponent_digits` digits. This returns none if
+// there is one, unless all that's raised to it makes a power of ten. The expression can't be zero.
 pub fn factor(expression: Expression, max_exponent_digits: DigitCount) -> Factors? {
-  var exponents = Exponents {}
-  if not collect(edit exponents, expression, nat(1), max_exponent_digits) { return none }
+  var groups = Groups { max_exponent_digits }
+  groups.collect(expression, nat(1), ground)
 
-  exponents.factors()
+  var factors = groups.exponents[ground].factors()
+  for exponents in groups.exponents[ground + 1..] {
+    tall = exponents.factors()
+    if not tall.core.is_empty() { return none }
+    if tall.zeros != nat(0) { factors.zeros = none }
+  }
+
+  factors
 }
 
-// Multiplies `exponents` by expression^outer. Returns false if an exponent has too many digits.
-fn collect(
-  edit exponents: Exponents,
-  expression: Expression,
-  outer: Nat,
+// The bases, grouped by the tall exponents that they're raised to.
+type Groups {
   max_exponent_digits: DigitCount,
-) -> Bool {
-  if outer.is_zero() { return true }
+  exponents: List<Exponents> = [Exponents {}],
+
+  // Leads from a group, by one more tall exponent, to another.
+  above: Map<(GroupIndex, Expression), GroupIndex> = Map(),
+}
+
+type GroupIndex = Size
+
+const ground = 0  // This group is under no tall exponent.
+
+// Multiplies a group by expression^outer.
+fn Groups.collect(edit self, expression: Expression, outer: Nat, group: GroupIndex) {
+  if outer.is_zero() { return }
 
   match expression {
-    :number(base) => {
-      exponents.multiply_by(base, outer)
-      true
+    :number(base) => @exponents[group].multiply_by(base, outer)
+    :product(left, right) => {
+      @collect(left, outer, group)
+      @collect(right, outer, group)
     }
-    :product(left, right) => collect(edit exponents, left, outer, max_exponent_digits)
-      and collect(edit exponents, right, outer, max_exponent_digits)
-    :power(base, exponent) => {
-      combined = combined_exponent(outer, exponent, max_exponent_digits) else return false
-      collect(edit exponents, base, combined, max_exponent_digits)
+    :power(base, exponent) => match combined_exponent(outer, exponent, @max_exponent_digits) {
+      some(combined) => @collect(base, combined, group)
+      none => @collect(base, outer, @group_above(group, exponent))
     }
   }
+}
+
+fn Groups.group_above(edit self, group: GroupIndex, tall_exponent: Expression) -> GroupIndex {
+  found = @above.get_or_insert((group, copy tall_exponent), @exponents.size)
+  if found == @exponents.size { @exponents.push(Exponents {}) }
+  found
 }
 
 // (a^exponent)^outer is a to the product of the two. Returns none if that has too many digits.

@@ -2,15 +2,20 @@ import ./model { Sample, full_value }
 import ./naturals { remainder, to_int }
 import ./parser { parse }
 
+fn value_of(core: [Power]) -> Nat {
+  var value = nat(1)
+  for power in core { value = value.mul(power.base.pow(to_int(power.exponent))) }
+  value
+}
+
 test "the factors make up the number, and the core has no zero at its end" (sample: Sample) {
   expression = sample.expression()
   value = full_value(expression) else return
   if value.is_zero() { return }
 
   factors = factor(expression, 1000) else panic("no exponent is that long")
-  var core = nat(1)
-  for power in factors.core { core = core.mul(power.base.pow(to_int(power.exponent))) }
-  expect core.mul(nat(10).pow(to_int(factors.zeros))) == value
+  core = value_of(factors.core)
+  expect core.mul(nat(10).pow(to_int(factors.zeros else panic("none is tall")))) == value
   expect not remainder(core, nat(10)).is_zero()
 }
 
@@ -24,6 +29,16 @@ test "an exponent may have just as many digits as the limit" {
   expect factor(parse("7^100000"), 5) is none
   expect factor(parse("(7^999)^100"), 5) is not none
   expect factor(parse("(7^1000)^100"), 5) is none
+}
+
+test "whatever counts as tall, the core is the number without its zeros" (sample: Sample) {
+  expression = sample.expression()
+  if (full_value(expression) else return).is_zero() { return }
+
+  strict = factor(expression, 1) else return
+  full = factor(expression, 1000) else panic("no exponent is that long")
+  expect strict.zeros is none or strict.zeros == full.zeros
+  expect value_of(strict.core) == value_of(full.core)
 }
 
 test "every five is divided out" (count: u8, rest: u32) {

@@ -45,6 +45,8 @@ test "a tower that's too tall still has its last digits" with scenarios {
       == answer("unknown", "{too_tall} 1,000,000 digits)", "...1045865289")
     expect run_command("9^9^9 -l 10 --max-exponent-digits 8")
       == answer("unknown", "{too_tall} 8 digits)", "...2627177289")
+    expect run_command("3*10^10^10^10 -f 4 -l 4")
+      == answer("{too_tall} 1,000,000 digits)", "3000...", "...0000")
   })
 }
 

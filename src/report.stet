@@ -25,15 +25,17 @@ pub fn describe(expression: Expression, request: Request) -> Text {
 }
 
 fn describe_beginning(expression: Expression, request: Request) -> (Text, Text) {
-  found = beginning.find(expression, request.first, request.max_exponent_digits) else {
-    limit = request.max_exponent_digits.with_noun("digit", "digits")
-    return ("unknown", "unknown, as the tower is too tall (an exponent has more than {limit})")
-  }
+  found = beginning.find(expression, request.first, request.max_exponent_digits)
+    else return ("unknown", too_tall(request))
 
-  (
-    describe_length(found.length, request.full_length),
-    found.digits + gap(expression, request.first),
-  )
+  first = found.digits + gap(expression, request.first)
+  length = found.length else return (too_tall(request), first)
+  (describe_length(length, request.full_length), first)
+}
+
+fn too_tall(request: Request) -> Text {
+  limit = request.max_exponent_digits.with_noun("digit", "digits")
+  "unknown, as the tower is too tall (an exponent has more than {limit})"
 }
 
 fn describe_length(length: Nat, in_full: Bool) -> Text {
