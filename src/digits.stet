@@ -2,7 +2,7 @@
 import big { Nat }
 import ./naturals { nat }
 
-// The big numbers go up to 2^46 bits, which is far more than fits in memory.
+// A trillion digits is far more than fits in memory, and keeps every count of bits in range.
 pub type DigitCount = Int where 1 <= it <= 1_000_000_000_000, "has to be from 1 to a trillion"
 
 // Two to this power is above 10^count.

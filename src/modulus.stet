@@ -1,7 +1,7 @@
 // Arithmetic modulo a number whose only prime factors are 2 and 5. Those are the powers of ten, the
 // cycles of their powers, the cycles of those, and so on.
 import big { Nat, power }
-import ./naturals { nat, remainder }
+import ./naturals { divide, nat, quotient, remainder, subtract }
 
 pub type Modulus { pub readonly twos: Size, pub readonly fives: Size, pub readonly number: Nat }
   claim @number.value() == power(2, @twos) * power(5, @fives)
@@ -19,6 +19,51 @@ pub fn Modulus.cycle(self) -> Modulus {
 
 pub fn Modulus.reduce(self, n: Nat) -> Nat { remainder(n, @number) }
 
+// Squaring takes a multiplication for each bit of the exponent, which may be as long as the
+// modulus. This takes about the square root of that many. It goes in strides of one cycle of
+// 10^step, each of which multiplies the power by 1 + growth. Past the lead-in, every factor of
+// `growth` adds `step` zeros to a product, so only the first few terms of (1 + growth)^strides have
+// any effect.
 pub fn Modulus.raise(self, base: Nat, exponent: Nat) -> Nat {
-  big.pow_mod(base, exponent, @number) else panic("the modulus and exponent are below 2^46 bits")
+  digits = max(@twos, @fives)
+  step = (digits / 8).isqrt() + 1  // This balances the squarings against the terms.
+  terms = digits / step + 1
+  if exponent.bit_length() <= 8 * step + terms { return @raise_by_squaring(base, exponent) }
+
+  lead_in = nat(step * terms)
+  stride = Modulus(step, step).cycle().number
+  strides = divide(subtract(exponent, lead_in), stride)
+  start = @raise_by_squaring(base, lead_in.add(strides.remainder))
+  growth = @reduce(subtract(@raise_by_squaring(base, stride).add(@number), nat(1)))
+  @reduce(start.mul(@binomial_terms(growth, strides.quotient, terms)))
+}
+
+// This isn't big.pow_mod, whose multiplications take quadratic time.
+fn Modulus.raise_by_squaring(self, base: Nat, exponent: Nat) -> Nat {
+  var raised = @reduce(nat(1))
+  for bit in reverse 0..exponent.bit_length() {
+    raised = @reduce(raised.mul(raised))
+    if exponent.has_bit(bit) { raised = @reduce(raised.mul(base)) }
+  }
+
+  raised
+}
+
+// Adds up the first `terms` terms of (1 + x)^n, which are 1 + n x + n (n - 1) x^2 / 2! + ...
+// Remainders can't be divided by 2 or 5, so this leaves one exact division until the end, and works
+// under a modulus that's larger by that divisor.
+fn Modulus.binomial_terms(self, x: Nat, n: Nat, terms: Size) -> Nat {
+  var divisor = nat(1)
+  for k in 1..terms { divisor = divisor.mul(nat(k)) }
+  wide = @number.mul(divisor)
+  minus_x = subtract(wide, x)
+
+  var total = nat(1), term = nat(1), factor = remainder(n.mul(x), wide)
+  for k in 1..terms {
+    term = remainder(term.mul(factor), wide)
+    total = total.mul(nat(k)).add(term)
+    factor = factor.add(minus_x)
+  }
+
+  quotient(remainder(total, wide), divisor)
 }
