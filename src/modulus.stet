@@ -1,18 +1,25 @@
 // Arithmetic modulo a number whose only prime factors are 2 and 5. Those are the powers of ten, the
 // cycles of their powers, the cycles of those, and so on.
-import big { Nat, power }
+part proofs/cycles
+
+import big { Nat, is_congruent, power }
+import ./laws
 import ./naturals { divide, nat, quotient, remainder, subtract }
 
 pub type Modulus { pub readonly twos: Size, pub readonly fives: Size, pub readonly number: Nat }
   claim @number.value() == power(2, @twos) * power(5, @fives)
 
 pub fn Modulus.new(twos: Size, fives: Size) -> Modulus {
+  claim result.twos == twos and result.fives == fives
+
   Modulus { twos, fives, number: nat(5).pow(fives).shl(twos) }
 }
 
 // After a lead-in of `max(twos, fives)` steps, the powers of any base repeat with this period. The
 // lead-in is for a base that shares a factor with ten, and is never longer than one cycle.
 pub fn Modulus.cycle(self) -> Modulus {
+  claim result.is_cycle_of(self)
+
   // Powers repeat every 2^(twos - 1) steps modulo 2^twos, and 4 * 5^(fives - 1) modulo 5^fives.
   if @fives == 0 { Modulus(max(@twos - 1, 0), 0) } else { Modulus(max(@twos - 1, 2), @fives - 1) }
 }

@@ -1,0 +1,222 @@
+// Why powers repeat as `Modulus.cycle` says: Euler's theorem for the primes 2 and 5, and what
+// becomes of a base that they divide.
+part of modulus
+
+spec fn size(twos: Int, fives: Int) -> Int {
+  claim result > 0
+
+  power(2, twos) * power(5, fives)
+}
+
+spec fn period(twos: Int, fives: Int) -> Int {
+  claim result > 0
+
+  if fives == 0 { size(max(twos - 1, 0), 0) } else { size(max(twos - 1, 2), fives - 1) }
+}
+
+proof fn odd_base_returns_to_one(base: Int, twos: Int) {
+  require base >= 0, base % 2 == 1, twos >= 1
+  claim is_congruent(power(base, power(2, twos - 1)), 1, power(2, twos))
+
+  if twos > 1 {
+    odd_base_returns_to_one(base, twos - 1)
+    x = power(base, power(2, twos - 2))
+    half = power(2, twos - 2)
+    big.difference_is_multiple(x, 1, 2 * half)
+    k = (x - 1) / (2 * half)
+    big.exponents_add(base, half, half)
+    prove x == 1 + k * 2 * half
+    laws.differ_by_multiple(x * x, 1, 4 * half, k + k * k * half)
+  }
+}
+
+proof fn fifth_power_gains_a_five(x: Int, m: Int) {
+  require is_congruent(x, 1, 5 * m)
+  claim is_congruent(power(x, 5), 1, 25 * m)
+
+  big.difference_is_multiple(x, 1, 5 * m)
+  k = (x - 1) / (5 * m)
+  y = k * m
+  prove x == 1 + 5 * y
+  prove power(x, 5) == x * x * x * x * x by { unfold power(x, 5) 6 }
+  cofactor = 1 + 10 * y + 50 * y * y + 125 * y * y * y + 125 * y * y * y * y
+  prove power(x, 5) - 1 == 25 * y * cofactor
+  laws.differ_by_multiple(power(x, 5), 1, 25 * m, k * cofactor)
+}
+
+proof fn base_without_fives_returns_to_one(base: Int, fives: Int) {
+  require base >= 0, base % 5 != 0, fives >= 1
+  claim is_congruent(power(base, 4 * power(5, fives - 1)), 1, power(5, fives))
+
+  if fives == 1 {
+    laws.remainder_raised(base, 4, 5)
+    digit = base % 5
+    prove power(digit, 4) == digit * digit * digit * digit by { unfold power(digit, 4) 5 }
+    prove power(digit, 4) % 5 == 1 by { cases digit }
+  } else {
+    base_without_fives_returns_to_one(base, fives - 1)
+    fifth_power_gains_a_five(power(base, 4 * power(5, fives - 2)), power(5, fives - 2))
+    laws.exponents_multiply(base, 4 * power(5, fives - 2), 5)
+  }
+}
+
+// One cycle adds this much to the power at the end of the lead-in.
+spec fn drift(base: Int, lead_in: Int, cycle: Int) -> Int {
+  power(base, lead_in) * (power(base, cycle) - 1)
+}
+
+proof fn shared_factor_has_no_drift(base: Int, prime: Int, count: Int, lead_in: Int, cycle: Int) {
+  require prime > 0, base % prime == 0, 0 <= count <= lead_in
+  claim is_congruent(drift(base, lead_in, cycle), 0, power(prime, count))
+
+  big.exponents_add(base, count, lead_in - count)
+  prove base == prime * (base / prime)
+  laws.bases_multiply(prime, base / prime, count)
+  rest = power(base / prime, count) * power(base, lead_in - count) * (power(base, cycle) - 1)
+  laws.differ_by_multiple(drift(base, lead_in, cycle), 0, power(prime, count), rest)
+}
+
+proof fn whole_orders_have_no_drift(base: Int, lead_in: Int, order: Int, times: Int, m: Int) {
+  require order >= 0, times >= 0, is_congruent(power(base, order), 1, m)
+  claim is_congruent(drift(base, lead_in, order * times), 0, m)
+
+  laws.exponents_multiply(base, order, times)
+  laws.congruent_powers(power(base, order), 1, times, m)
+  laws.power_of_zero_and_one(times)
+  laws.congruent_multiples(power(base, order * times) - 1, 0, power(base, lead_in), m)
+}
+
+proof fn odd_factor_holds_no_twos(odd: Int, n: Int, twos: Int) {
+  require odd > 0, odd % 2 == 1, twos >= 0, is_congruent(odd * n, 0, power(2, twos))
+  claim is_congruent(n, 0, power(2, twos))
+  decreases twos
+
+  if twos > 0 {
+    half = power(2, twos - 1)
+    big.difference_is_multiple(odd * n, 0, 2 * half)
+    k = odd * n / (2 * half)
+    prove odd == 2 * (odd / 2) + 1
+    m = k * half - (odd / 2) * n
+    prove n == 2 * m
+    prove odd * m == k * half
+    laws.differ_by_multiple(odd * m, 0, half, k)
+    odd_factor_holds_no_twos(odd, m, twos - 1)
+    big.difference_is_multiple(m, 0, half)
+    laws.differ_by_multiple(n, 0, 2 * half, m / half)
+  }
+}
+
+proof fn power_of_five_is_odd(n: Int) { claim power(5, n) % 2 == 1 }
+
+proof fn twos_and_fives_combine(x: Int, twos: Int, fives: Int) {
+  require twos >= 0, is_congruent(x, 0, power(2, twos)), is_congruent(x, 0, power(5, fives))
+  claim is_congruent(x, 0, size(twos, fives))
+
+  big.difference_is_multiple(x, 0, power(5, fives))
+  n = x / power(5, fives)
+  power_of_five_is_odd(fives)
+  odd_factor_holds_no_twos(power(5, fives), n, twos)
+  big.difference_is_multiple(n, 0, power(2, twos))
+  laws.differ_by_multiple(x, 0, size(twos, fives), n / power(2, twos))
+}
+
+proof fn no_drift_in_twos(base: Int, lead_in: Int, twos: Int, fives: Int) {
+  require base >= 0, 0 <= twos <= lead_in, fives >= 0
+  claim is_congruent(drift(base, lead_in, period(twos, fives)), 0, power(2, twos))
+
+  if base % 2 == 0 {
+    shared_factor_has_no_drift(base, 2, twos, lead_in, period(twos, fives))
+  } else if twos > 0 {
+    odd_base_returns_to_one(base, twos)
+    extra_twos = if fives == 0 { 0 } else { max(twos - 1, 2) - (twos - 1) }
+    big.exponents_add(2, twos - 1, extra_twos)
+    times = size(extra_twos, max(fives - 1, 0))
+    prove period(twos, fives) == power(2, twos - 1) * times
+    whole_orders_have_no_drift(base, lead_in, power(2, twos - 1), times, power(2, twos))
+  }
+}
+
+proof fn no_drift_in_fives(base: Int, lead_in: Int, twos: Int, fives: Int) {
+  require base >= 0, 0 <= fives <= lead_in, twos >= 0
+  claim is_congruent(drift(base, lead_in, period(twos, fives)), 0, power(5, fives))
+
+  if base % 5 == 0 {
+    shared_factor_has_no_drift(base, 5, fives, lead_in, period(twos, fives))
+  } else if fives > 0 {
+    base_without_fives_returns_to_one(base, fives)
+    times = power(2, max(twos - 1, 2) - 2)
+    prove period(twos, fives) == 4 * power(5, fives - 1) * times
+    whole_orders_have_no_drift(base, lead_in, 4 * power(5, fives - 1), times, power(5, fives))
+  }
+}
+
+proof fn no_drift(base: Int, lead_in: Int, twos: Int, fives: Int) {
+  require base >= 0, 0 <= twos <= lead_in, 0 <= fives <= lead_in
+  claim is_congruent(drift(base, lead_in, period(twos, fives)), 0, size(twos, fives))
+
+  no_drift_in_twos(base, lead_in, twos, fives)
+  no_drift_in_fives(base, lead_in, twos, fives)
+  twos_and_fives_combine(drift(base, lead_in, period(twos, fives)), twos, fives)
+}
+
+proof fn whole_cycles_change_nothing(base: Int, exponent: Int, cycles: Int, twos: Int, fives: Int) {
+  require base >= 0, cycles >= 0, 0 <= twos <= exponent, 0 <= fives <= exponent
+  claim is_congruent(
+    power(base, exponent + cycles * period(twos, fives)),
+    power(base, exponent),
+    size(twos, fives),
+  )
+  decreases cycles
+
+  if cycles > 0 {
+    cycle = period(twos, fives)
+    whole_cycles_change_nothing(base, exponent + cycle, cycles - 1, twos, fives)
+    no_drift(base, exponent, twos, fives)
+    big.exponents_add(base, exponent, cycle)
+    prove drift(base, exponent, cycle) == power(base, exponent + cycle) - power(base, exponent)
+    laws.congruences_chain(
+      power(base, exponent + cycles * cycle),
+      power(base, exponent + cycle),
+      power(base, exponent),
+      size(twos, fives),
+    )
+  }
+}
+
+proof fn cycle_covers_lead_in(twos: Int, fives: Int) {
+  require twos >= 0, fives >= 0
+  claim period(twos, fives) >= max(twos, fives)
+
+  cycle_twos = if fives == 0 { max(twos - 1, 0) } else { max(twos - 1, 2) }
+  cycle_fives = max(fives - 1, 0)
+  laws.power_exceeds_exponent(cycle_twos)
+  laws.power_exceeds_exponent(cycle_fives)
+  laws.power_grows(2, cycle_fives, 5, cycle_fives)
+  prove size(cycle_twos, cycle_fives) >= max(power(2, cycle_twos), power(5, cycle_fives))
+}
+
+// An exponent that's past the lead-in can be swapped for its place in the second cycle.
+pub proof fn powers_repeat(modulus: Modulus, cycle: Modulus, base: Int, exponent: Int) {
+  require cycle.is_cycle_of(modulus), base >= 0, exponent >= max(modulus.twos, modulus.fives)
+  claim power(base, exponent % cycle.number.value() + cycle.number.value()) % modulus.number.value()
+    == power(base, exponent) % modulus.number.value()
+
+  (twos, fives) = (modulus.twos, modulus.fives)
+  length = period(twos, fives)
+  stand_in = exponent % length + length
+  cycle_covers_lead_in(twos, fives)
+  big.power_is_nonnegative(base, exponent)
+  big.power_is_nonnegative(base, stand_in)
+  if exponent < length {
+    whole_cycles_change_nothing(base, exponent, 1, twos, fives)
+    big.same_remainder(power(base, stand_in), power(base, exponent), size(twos, fives))
+  } else {
+    prove exponent == stand_in + (exponent / length - 1) * length
+    whole_cycles_change_nothing(base, stand_in, exponent / length - 1, twos, fives)
+    big.same_remainder(power(base, exponent), power(base, stand_in), size(twos, fives))
+  }
+}
+
+pub spec fn Modulus.is_cycle_of(self, modulus: Modulus) -> Bool {
+  @number.value() == period(modulus.twos, modulus.fives)
+}
