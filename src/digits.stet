@@ -1,15 +1,44 @@
 // Counts of decimal digits.
-import big { Nat }
+import big { Nat, power }
+import ./laws
 import ./naturals { nat }
 
 // A trillion digits is far more than fits in memory, and keeps every count of bits in range.
 pub type DigitCount = Int where 1 <= it <= 1_000_000_000_000, "has to be from 1 to a trillion"
 
 // Two to this power is above 10^count.
-pub fn enough_bits(count: DigitCount) -> Size { count * 10 / 3 + 1 }
+pub fn enough_bits(count: DigitCount) -> Size {
+  claim result >= 1 and power(2, result) > power(10, count)
+
+  proof ten_bits_hold_three_digits(count)
+  count * 10 / 3 + 1
+}
+
+proof fn ten_bits_hold_three_digits(count: Int) {
+  require count >= 0
+  claim power(2, count * 10 / 3 + 1) > power(10, count)
+
+  if count >= 3 {
+    ten_bits_hold_three_digits(count - 3)
+    big.exponents_add(2, (count - 3) * 10 / 3 + 1, 10)
+    big.exponents_add(10, count - 3, 3)
+    prove power(2, 10) == 1024 and power(10, 3) == 1000
+  } else {
+    prove power(2, count * 10 / 3 + 1) > power(10, count) by { cases count }
+  }
+}
 
 // Returns whether `n` has at most `count` digits.
 pub fn fits(n: Nat, count: DigitCount) -> Bool {
+  claim result == (n.value() < power(10, count))
+
+  prove power(2, 3 * count) <= power(10, count) by {
+    laws.exponents_multiply(2, 3, count)
+    laws.power_grows(power(2, 3), count, 10, count)
+  }
+
+  proof big.power_of_two_is_monotonic(min(big.bit_size(n.value()), 3 * count), 3 * count)
+
   // 2^(3 * count) is below 10^count, which is slow to work out when the count is large.
   n.bit_length() <= 3 * count or n.compare(nat(10).pow(count)) < 0
 }

@@ -1,9 +1,10 @@
 // Finds an expression's last digits by modular arithmetic.
-import big { Nat }
+import big { Nat, power }
 import ./digits { DigitCount }
 import ./exact
 import ./expression { Expression }
-import ./modulus { Modulus }
+import ./laws
+import ./modulus { Modulus, powers_repeat }
 import ./naturals { is_one, nat }
 
 // An exponent with more bits than this is past the lead-in of any modulus's cycle.
@@ -11,29 +12,77 @@ const small_exponent_bits = 64
 
 // Returns the last `count` digits, or all of them if the number is shorter than that.
 pub fn last_digits(expression: Expression, count: DigitCount) -> Text {
+  claim result == end_of(decimal(expression.value()), count)
+
   if exact.evaluate(expression, digits.enough_bits(count)) is some(number) {
     return number.decimal().last_bytes(count)
   }
 
-  residue(expression, Modulus(count, count)).decimal().pad_start(count, '0')
+  proof laws.bases_multiply(2, 5, count)
+  proof padded_remainder_is_the_end(expression.value(), count)
+  significant = residue(expression, Modulus(count, count)).decimal()
+  proof each_digit_is_one_character(expression.value() % power(10, count))
+  significant.pad_start(count, '0')
 }
 
 fn residue(expression: Expression, modulus: Modulus) -> Nat {
+  claim result.value() == expression.value() % modulus.number.value()
+
   // Each cycle is shorter than its modulus, so the top of a tall tower ends up here.
   if is_one(modulus.number) { return nat(0) }
 
   match expression {
     :number(number) => modulus.reduce(number)
-    :product(left, right) => modulus.reduce(residue(left, modulus).mul(residue(right, modulus)))
-    :power(base, exponent) => modulus.raise(residue(base, modulus), shrink(exponent, modulus))
+    :product(left, right) => {
+      proof laws.remainders_multiply(left.value(), right.value(), modulus.number.value())
+      modulus.reduce(residue(left, modulus).mul(residue(right, modulus)))
+    }
+    :power(base, exponent) => residue_of_power(base, exponent, modulus)
   }
 }
 
-// Returns a manageable exponent that gives the same powers under this modulus.
-fn shrink(exponent: Expression, modulus: Modulus) -> Nat {
-  if exact.evaluate(exponent, small_exponent_bits) is some(small) { return small }
+fn residue_of_power(base: Expression, exponent: Expression, modulus: Modulus) -> Nat {
+  claim result.value() == power(base.value(), exponent.value()) % modulus.number.value()
 
-  // The exponent is past the lead-in, and one more cycle keeps its stand-in past it too.
+  base_residue = residue(base, modulus)
+  proof laws.remainder_raised(base.value(), exponent.value(), modulus.number.value())
+  if exact.evaluate(exponent, small_exponent_bits) is some(small) {
+    return modulus.raise(base_residue, small)
+  }
+
+  // The exponent is past the lead-in, and adding one cycle keeps its stand-in past it too.
   cycle = modulus.cycle()
-  residue(exponent, cycle).add(cycle.number)
+  proof powers_repeat(modulus, cycle, base_residue.value(), exponent.value())
+  modulus.raise(base_residue, residue(exponent, cycle).add(cycle.number))
+}
+
+spec fn end_of(written: [u8], count: Int) -> [u8] {
+  written[written.size - min(max(count, 0), written.size)..]
+}
+
+proof fn padded_remainder_is_the_end(n: Int, count: Int) {
+  require count >= 1, n >= power(10, count)
+  claim zero_padded(n % power(10, count), count) == end_of(decimal(n), count)
+  claim decimal(n % power(10, count)).size <= count < decimal(n).size
+  decreases count
+
+  if count > 1 {
+    below = power(10, count - 1)
+    padded_remainder_is_the_end(n / 10, count - 1)
+    rest = n / 10 % below
+    division_is_unique(n, 10 * below, n / 10 / below, 10 * rest + n % 10)
+    prove decimal(n) == decimal(n / 10) + [48 + n % 10]
+    prove zero_padded(10 * rest + n % 10, count) == zero_padded(rest, count - 1) + [48 + n % 10]
+  }
+}
+
+proof fn each_digit_is_one_character(n: Int) {
+  require n >= 0
+  claim decimal(n).char_count() == decimal(n).size
+  decreases n
+
+  if n >= 10 {
+    each_digit_is_one_character(n / 10)
+    prove decimal(n) == decimal(n / 10) + [48 + n % 10]
+  }
 }
