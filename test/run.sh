@@ -1,6 +1,16 @@
 #!/bin/sh
-# Tests the output and exit codes of the built program, $PROGRAM. It runs in an empty folder.
+# Tests the built program, $PROGRAM, on the largest inputs. It runs in an empty folder.
 set -eu
+
+# Usage: expect_answer LENGTH FIRST LAST ARGUMENT...
+expect_answer() {
+  printf 'length: %s\nfirst:  %s\nlast:   %s\n' "$1" "$2" "$3" > expected
+  shift 3
+  "$PROGRAM" "$@" > out
+  diff expected out
+}
+
+repeat() { awk -v text="$1" -v count="$2" 'BEGIN { while (count--) printf "%s", text }'; }
 
 "$PROGRAM" --help | grep -q usage
 
@@ -8,3 +18,25 @@ code=0
 "$PROGRAM" '2 + 3' 2> err || code=$?
 test "$code" = 2
 test "$(cat err)" = 'ends: character 3: expected * or ^'
+
+# The exponent here has 695,975 digits, which is close to the default limit.
+expect_answer \
+  '31774194932844703655...75037936463049685101 digits (a count that itself has 695,975 digits)' \
+  '78330052374800555654...' '...82879357182733172343' '7^7^7^7'
+
+# Linux allows an argument 128 KiB. These fill it with the deepest expressions of each shape.
+too_tall='unknown, as the tower is too tall (an exponent has more than 1,000,000 digits)'
+expect_answer unknown "$too_tall" '...04575627262464195387' "$(repeat '3^' 65000)3"
+expect_answer '1 digit' 7 7 "$(repeat '(' 65000)7$(repeat ')' 65000)"
+expect_answer '31,014 digits' '22839049868122788304...' '...07468846072767900003' "$(repeat '3*' 65000)3"
+expect_answer "$too_tall" '10000000000000000000...' '...00000000000000000000' "$(repeat '10^' 43000)10"
+expect_answer '1 digit' 1 1 "$(repeat '(' 32000)1$(repeat '^2)' 32000)"
+
+code=0
+"$PROGRAM" "$(repeat '(' 131000)" 2> err || code=$?
+test "$code" = 2
+test "$(cat err)" = 'ends: character 131001: expected a whole number or ('
+
+# It takes 130,000 places to see that this falls short of a power of ten.
+expect_answer '130,000,000,000,000,000 digits' '99999999999999999999...' '...00000000000000000001' \
+  "$(repeat 9 130000)^10^12"
