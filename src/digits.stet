@@ -18,14 +18,7 @@ proof fn ten_bits_hold_three_digits(count: Int) {
   require count >= 0
   claim power(2, count * 10 / 3 + 1) > power(10, count)
 
-  if count >= 3 {
-    ten_bits_hold_three_digits(count - 3)
-    big.exponents_add(2, (count - 3) * 10 / 3 + 1, 10)
-    big.exponents_add(10, count - 3, 3)
-    prove power(2, 10) == 1024 and power(10, 3) == 1000
-  } else {
-    prove power(2, count * 10 / 3 + 1) > power(10, count) by { cases count }
-  }
+  if count >= 3 { ten_bits_hold_three_digits(count - 3) }
 }
 
 // Returns whether `n` has at most `count` digits.

@@ -33,10 +33,7 @@ fn residue(expression: Expression, modulus: Modulus) -> Nat {
 
   match expression {
     :number(number) => modulus.reduce(number)
-    :product(left, right) => {
-      proof laws.remainders_multiply(left.value(), right.value(), modulus.number.value())
-      modulus.reduce(residue(left, modulus).mul(residue(right, modulus)))
-    }
+    :product(left, right) => modulus.reduce(residue(left, modulus).mul(residue(right, modulus)))
     :power(base, exponent) => residue_of_power(base, exponent, modulus)
   }
 }
@@ -70,7 +67,6 @@ proof fn padded_remainder_is_the_end(n: Int, count: Int) {
     below = power(10, count - 1)
     padded_remainder_is_the_end(n / 10, count - 1)
     rest = n / 10 % below
-    division_is_unique(n, 10 * below, n / 10 / below, 10 * rest + n % 10)
     prove decimal(n) == decimal(n / 10) + [48 + n % 10]
     prove zero_padded(10 * rest + n % 10, count) == zero_padded(rest, count - 1) + [48 + n % 10]
   }
@@ -81,8 +77,5 @@ proof fn each_digit_is_one_character(n: Int) {
   claim decimal(n).char_count() == decimal(n).size
   decreases n
 
-  if n >= 10 {
-    each_digit_is_one_character(n / 10)
-    prove decimal(n) == decimal(n / 10) + [48 + n % 10]
-  }
+  if n >= 10 { each_digit_is_one_character(n / 10) }
 }

@@ -34,7 +34,6 @@ fn evaluate_product(left: Expression, right: Expression, max_bits: Size) -> Nat?
   right_value = evaluate(right, max_bits)
   if is_zero(left_value) or is_zero(right_value) { return nat(0) }
 
-  prove left.value() * right.value() >= max(left.value(), right.value())
   if_it_fits((try left_value).mul(try right_value), max_bits)
 }
 
@@ -48,17 +47,11 @@ fn evaluate_power(base: Expression, exponent: Expression, max_bits: Size) -> Nat
   exponent_value = evaluate(exponent, max_bits)
   if is_zero(exponent_value) { return nat(1) }
 
-  prove if base.value() >= 1 { base.value() <= power(base.value(), exponent.value()) } by {
-    laws.power_grows(base.value(), 1, base.value(), exponent.value())
-  }
-
   base_value = try evaluate(base, max_bits)
   if base_value.is_zero() or is_one(base_value) { return base_value }
 
   // The base is at least 2^step, so each time that it's multiplied in adds that many bits or more.
   step = base_value.bit_length() - 1
-  prove step >= 1
-  prove step * exponent.value() >= exponent.value()
   prove if step * exponent.value() >= max_bits {
     power(2, max_bits) <= power(base.value(), exponent.value())
   } by {

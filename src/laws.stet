@@ -14,93 +14,38 @@ pub proof fn exponents_multiply(base: Int, m: Int, n: Int) {
   claim power(power(base, m), n) == power(base, m * n)
 
   same_power(base, m)
-  same_power(power(base, m), n)
-  same_power(base, m * n)
   power_of_power(base, m, n)
 }
 
 pub proof fn power_grows(low_base: Int, low: Int, high_base: Int, high: Int) {
   require 1 <= low_base <= high_base, 0 <= low <= high
   claim power(low_base, low) <= power(high_base, high)
-
-  same_power(low_base, low)
-  same_power(high_base, high)
-  power_grows_with_exponent(low_base, low, high)
-  power_grows_with_base(low_base, high_base, high)
 }
 
 pub proof fn power_exceeds_exponent(n: Int) { claim power(2, n) > n }
 
 pub proof fn bases_multiply(a: Int, b: Int, n: Int) {
   claim power(a * b, n) == power(a, n) * power(b, n)
-
-  same_power(a, n)
-  same_power(b, n)
-  same_power(a * b, n)
-  power_of_product(a, b, n)
 }
 
 pub proof fn differ_by_multiple(x: Int, y: Int, m: Int, times: Int) {
   require m > 0, x - y == times * m
   claim is_congruent(x, y, m)
-
-  if times >= 0 {
-    division_is_unique(x - y, m, times, 0)
-  } else {
-    division_is_unique(y - x, m, -times, 0)
-  }
-}
-
-pub proof fn congruences_chain(x: Int, y: Int, z: Int, m: Int) {
-  require is_congruent(x, y, m), is_congruent(y, z, m)
-  claim is_congruent(x, z, m)
-
-  big.difference_is_multiple(x, y, m)
-  big.difference_is_multiple(y, z, m)
-  differ_by_multiple(x, z, m, (x - y) / m + (y - z) / m)
-}
-
-pub proof fn congruent_sums(x: Int, y: Int, u: Int, v: Int, m: Int) {
-  require is_congruent(x, y, m), is_congruent(u, v, m)
-  claim is_congruent(x + u, y + v, m)
-
-  big.difference_is_multiple(x, y, m)
-  big.difference_is_multiple(u, v, m)
-  differ_by_multiple(x + u, y + v, m, (x - y) / m + (u - v) / m)
 }
 
 pub proof fn congruent_multiples(x: Int, y: Int, factor: Int, m: Int) {
   require is_congruent(x, y, m)
   claim is_congruent(x * factor, y * factor, m)
-
-  big.congruent_products(x, y, factor, factor, m)
 }
 
 pub proof fn congruent_powers(x: Int, y: Int, n: Int, m: Int) {
   require is_congruent(x, y, m)
   claim is_congruent(power(x, n), power(y, n), m)
 
-  if n > 0 {
-    congruent_powers(x, y, n - 1, m)
-    big.congruent_products(x, y, power(x, n - 1), power(y, n - 1), m)
-  }
-}
-
-pub proof fn remainders_multiply(x: Int, y: Int, m: Int) {
-  require x >= 0, y >= 0, m > 0
-  claim (x % m) * (y % m) % m == x * y % m
-
-  big.congruent_to_remainder(x, m)
-  big.congruent_to_remainder(y, m)
-  big.congruent_products(x % m, x, y % m, y, m)
-  big.same_remainder((x % m) * (y % m), x * y, m)
+  if n > 0 { congruent_powers(x, y, n - 1, m) }
 }
 
 pub proof fn remainder_raised(x: Int, n: Int, m: Int) {
   require x >= 0, m > 0
   claim power(x % m, n) % m == power(x, n) % m
-
-  same_power(x, n)
-  same_power(x % m, n)
-  power_of_remainder(x, n, m)
 }

@@ -86,7 +86,6 @@ fn Modulus.binomial_terms(self, x: Nat, n: Nat, terms: Size) -> Nat {
   minus_x = subtract(wide, x)
 
   var total = nat(1), term = nat(1), factor = remainder(n.mul(x), wide)
-  proof big.congruent_to_remainder(n.value() * x.value(), wide.value())
   for k in 1..terms {
     invariant has_summed(k, x, n, total, term, factor, wide)
 

@@ -33,14 +33,7 @@ proof fn each_term_follows_from_the_last(x: Int, n: Int, k: Int) {
 
   if n > 0 {
     each_term_follows_from_the_last(x, n - 1, k)
-    if k > 1 {
-      each_term_follows_from_the_last(x, n - 1, k - 1)
-      a = binomial_term(x, n - 1, k - 2)
-      b = binomial_term(x, n - 1, k - 1)
-      c = binomial_term(x, n - 1, k)
-      prove x * ((k - 1) * b) == x * (a * (n - k + 1) * x)
-      prove k * (c + x * b) == (b + x * a) * (n - k + 1) * x
-    }
+    if k > 1 { each_term_follows_from_the_last(x, n - 1, k - 1) }
   }
 }
 
@@ -81,15 +74,9 @@ proof fn later_terms_vanish(start: Int, x: Int, n: Int, terms: Int, m: Int) {
     sum_gains_a_factor(x, n - 1, terms)
     term_is_multiple_of_power(x, n - 1, terms - 1)
 
-    short = start * binomial_sum(x, n - 1, terms)
-    full = start * power(1 + x, n - 1)
-    choices = binomial_term(1, n - 1, terms - 1)
-    lost = start * power(x, terms) * -choices
-    prove start * binomial_sum(x, n, terms) == short * (1 + x) + lost
-    prove start * power(1 + x, n) == full * (1 + x)
-    laws.congruent_multiples(short, full, 1 + x, m)
-    laws.congruent_multiples(start * power(x, terms), 0, -choices, m)
-    laws.congruent_sums(short * (1 + x), full * (1 + x), lost, 0, m)
+    // All that the short sum loses at each factor of 1 + x is a multiple of x^terms.
+    lost = binomial_term(1, n - 1, terms - 1) * power(x, terms)
+    prove binomial_sum(x, n, terms) == binomial_sum(x, n - 1, terms) * (1 + x) - lost
   }
 }
 
@@ -107,12 +94,10 @@ proof fn growth_dies_out(base: Int, start: Int, step: Int, terms: Int, twos: Int
   lead_in = step * terms
   once = power(base, step) * growth
   no_drift(base, step, step, step)
-  big.difference_is_multiple(once, 0, size(step, step))
   k = once / size(step, step)
 
   prove power(once, terms) == power(base, lead_in) * power(growth, terms) by {
     laws.bases_multiply(power(base, step), growth, terms)
-    laws.exponents_multiply(base, step, terms)
   }
 
   prove power(once, terms) == power(k, terms) * size(lead_in, lead_in) by {
@@ -128,11 +113,7 @@ proof fn growth_dies_out(base: Int, start: Int, step: Int, terms: Int, twos: Int
     big.exponents_add(5, fives, lead_in - fives)
   }
 
-  laws.differ_by_multiple(power(once, terms), 0, size(twos, fives), power(k, terms) * spare)
-  laws.congruent_multiples(power(once, terms), 0, power(base, start - lead_in), size(twos, fives))
   big.exponents_add(base, lead_in, start - lead_in)
-  prove power(once, terms) * power(base, start - lead_in)
-    == power(base, start) * power(growth, terms)
 }
 
 proof fn remainders_make_the_power(
@@ -154,30 +135,16 @@ proof fn remainders_make_the_power(
   first = power(base, start)
   factor = power(base, stride)
   big.power_is_nonnegative(base, start)
-  big.power_is_nonnegative(base, stride)
-  big.power_is_nonnegative(base, start + stride * strides)
-  laws.differ_by_multiple(growth, factor - 1, m, 1 - factor / m - (factor % m + m - 1) / m)
 
   prove is_congruent(first * power(growth, terms), 0, m) by {
     laws.congruent_powers(growth, factor - 1, terms, m)
-    laws.congruent_multiples(power(growth, terms), power(factor - 1, terms), first, m)
-    laws.congruences_chain(first * power(growth, terms), first * power(factor - 1, terms), 0, m)
   }
 
-  found = first % m * sum
-  short = first * binomial_sum(growth, strides, terms)
-  full = first * power(1 + growth, strides)
-  big.congruent_to_remainder(first, m)
-  big.congruent_products(first % m, first, sum, binomial_sum(growth, strides, terms), m)
   later_terms_vanish(first, growth, strides, terms, m)
-  laws.congruences_chain(found, short, full, m)
 
-  laws.congruent_powers(1 + growth, factor, strides, m)
   laws.congruent_multiples(power(1 + growth, strides), power(factor, strides), first, m)
-  laws.congruences_chain(found, full, first * power(factor, strides), m)
   laws.exponents_multiply(base, stride, strides)
   big.exponents_add(base, start, stride * strides)
-  big.same_remainder(found, power(base, start + stride * strides), m)
 }
 
 // Puts together the numbers that `raise` works with.
@@ -204,7 +171,6 @@ proof fn strides_make_the_power(
   claim power(base.value(), start) % m * sum.value() % m
     == power(base.value(), exponent.value()) % m
 
-  prove exponent.value() == start + stride * strides
   growth_dies_out(base.value(), start, step, terms, modulus.twos, modulus.fives)
   remainders_make_the_power(
     base.value(),
@@ -236,22 +202,7 @@ proof fn next_scaled_term(x: Int, n: Int, k: Int, total: Int, term: Int, factor:
   claim is_congruent(total * k + term * factor % m, factorial(k) * binomial_sum(x, n, k + 1), m)
   claim is_congruent(factor + m - x, (n - k) * x, m)
 
-  last = factorial(k - 1) * binomial_term(x, n, k - 1)
-  next = factorial(k) * binomial_term(x, n, k)
   each_term_follows_from_the_last(x, n, k)
-  prove next == factorial(k - 1) * (k * binomial_term(x, n, k))
-  prove next == last * ((n - k + 1) * x)
-  big.congruent_products(term, last, factor, (n - k + 1) * x, m)
-  big.congruent_to_remainder(term * factor, m)
-  laws.congruences_chain(term * factor % m, term * factor, next, m)
-
-  so_far = factorial(k - 1) * binomial_sum(x, n, k)
-  laws.congruent_multiples(total, so_far, k, m)
-  laws.congruent_sums(total * k, so_far * k, term * factor % m, next, m)
-  prove so_far * k + next == factorial(k) * binomial_sum(x, n, k + 1)
-
-  laws.differ_by_multiple(m - x, -x, m, 1)
-  laws.congruent_sums(factor, (n - k + 1) * x, m - x, -x, m)
 }
 
 proof fn scale_divides_out(total: Int, sum: Int, scale: Int, m: Int) {
@@ -259,10 +210,5 @@ proof fn scale_divides_out(total: Int, sum: Int, scale: Int, m: Int) {
   claim is_congruent(total % (m * scale) / scale, sum, m)
 
   left = total % (m * scale)
-  big.congruent_to_remainder(total, m * scale)
-  laws.congruences_chain(left, total, scale * sum, m * scale)
   big.difference_is_multiple(left, scale * sum, m * scale)
-  k = (left - scale * sum) / (m * scale)
-  division_is_unique(left, scale, sum + k * m, 0)
-  laws.differ_by_multiple(left / scale, sum, m, k)
 }

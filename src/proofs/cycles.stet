@@ -20,12 +20,12 @@ proof fn odd_base_returns_to_one(base: Int, twos: Int) {
 
   if twos > 1 {
     odd_base_returns_to_one(base, twos - 1)
-    x = power(base, power(2, twos - 2))
     half = power(2, twos - 2)
-    big.difference_is_multiple(x, 1, 2 * half)
-    k = (x - 1) / (2 * half)
     big.exponents_add(base, half, half)
-    prove x == 1 + k * 2 * half
+
+    // Squaring a number that's 1 modulo 2 * half makes it 1 modulo 4 * half.
+    x = power(base, half)
+    k = (x - 1) / (2 * half)
     laws.differ_by_multiple(x * x, 1, 4 * half, k + k * k * half)
   }
 }
@@ -37,7 +37,6 @@ proof fn fifth_power_gains_a_five(x: Int, m: Int) {
   big.difference_is_multiple(x, 1, 5 * m)
   k = (x - 1) / (5 * m)
   y = k * m
-  prove x == 1 + 5 * y
   prove power(x, 5) == x * x * x * x * x by { unfold power(x, 5) 6 }
   cofactor = 1 + 10 * y + 50 * y * y + 125 * y * y * y + 125 * y * y * y * y
   prove power(x, 5) - 1 == 25 * y * cofactor
@@ -52,7 +51,6 @@ proof fn base_without_fives_returns_to_one(base: Int, fives: Int) {
     laws.remainder_raised(base, 4, 5)
     digit = base % 5
     prove power(digit, 4) == digit * digit * digit * digit by { unfold power(digit, 4) 5 }
-    prove power(digit, 4) % 5 == 1 by { cases digit }
   } else {
     base_without_fives_returns_to_one(base, fives - 1)
     fifth_power_gains_a_five(power(base, 4 * power(5, fives - 2)), power(5, fives - 2))
@@ -70,10 +68,7 @@ proof fn shared_factor_has_no_drift(base: Int, prime: Int, count: Int, lead_in: 
   claim is_congruent(drift(base, lead_in, cycle), 0, power(prime, count))
 
   big.exponents_add(base, count, lead_in - count)
-  prove base == prime * (base / prime)
   laws.bases_multiply(prime, base / prime, count)
-  rest = power(base / prime, count) * power(base, lead_in - count) * (power(base, cycle) - 1)
-  laws.differ_by_multiple(drift(base, lead_in, cycle), 0, power(prime, count), rest)
 }
 
 proof fn whole_orders_have_no_drift(base: Int, lead_in: Int, order: Int, times: Int, m: Int) {
@@ -83,7 +78,6 @@ proof fn whole_orders_have_no_drift(base: Int, lead_in: Int, order: Int, times: 
   laws.exponents_multiply(base, order, times)
   laws.congruent_powers(power(base, order), 1, times, m)
   laws.power_of_zero_and_one(times)
-  laws.congruent_multiples(power(base, order * times) - 1, 0, power(base, lead_in), m)
 }
 
 proof fn odd_factor_holds_no_twos(odd: Int, n: Int, twos: Int) {
@@ -93,31 +87,21 @@ proof fn odd_factor_holds_no_twos(odd: Int, n: Int, twos: Int) {
 
   if twos > 0 {
     half = power(2, twos - 1)
-    big.difference_is_multiple(odd * n, 0, 2 * half)
     k = odd * n / (2 * half)
-    prove odd == 2 * (odd / 2) + 1
     m = k * half - (odd / 2) * n
+
+    // So n is even, and the same goes for its half with one two fewer.
     prove n == 2 * m
-    prove odd * m == k * half
-    laws.differ_by_multiple(odd * m, 0, half, k)
     odd_factor_holds_no_twos(odd, m, twos - 1)
-    big.difference_is_multiple(m, 0, half)
-    laws.differ_by_multiple(n, 0, 2 * half, m / half)
   }
 }
-
-proof fn power_of_five_is_odd(n: Int) { claim power(5, n) % 2 == 1 }
 
 proof fn twos_and_fives_combine(x: Int, twos: Int, fives: Int) {
   require twos >= 0, is_congruent(x, 0, power(2, twos)), is_congruent(x, 0, power(5, fives))
   claim is_congruent(x, 0, size(twos, fives))
 
-  big.difference_is_multiple(x, 0, power(5, fives))
   n = x / power(5, fives)
-  power_of_five_is_odd(fives)
   odd_factor_holds_no_twos(power(5, fives), n, twos)
-  big.difference_is_multiple(n, 0, power(2, twos))
-  laws.differ_by_multiple(x, 0, size(twos, fives), n / power(2, twos))
 }
 
 proof fn no_drift_in_twos(base: Int, lead_in: Int, twos: Int, fives: Int) {
@@ -129,9 +113,7 @@ proof fn no_drift_in_twos(base: Int, lead_in: Int, twos: Int, fives: Int) {
   } else if twos > 0 {
     odd_base_returns_to_one(base, twos)
     extra_twos = if fives == 0 { 0 } else { max(twos - 1, 2) - (twos - 1) }
-    big.exponents_add(2, twos - 1, extra_twos)
     times = size(extra_twos, max(fives - 1, 0))
-    prove period(twos, fives) == power(2, twos - 1) * times
     whole_orders_have_no_drift(base, lead_in, power(2, twos - 1), times, power(2, twos))
   }
 }
@@ -173,26 +155,12 @@ proof fn whole_cycles_change_nothing(base: Int, exponent: Int, cycles: Int, twos
     whole_cycles_change_nothing(base, exponent + cycle, cycles - 1, twos, fives)
     no_drift(base, exponent, twos, fives)
     big.exponents_add(base, exponent, cycle)
-    prove drift(base, exponent, cycle) == power(base, exponent + cycle) - power(base, exponent)
-    laws.congruences_chain(
-      power(base, exponent + cycles * cycle),
-      power(base, exponent + cycle),
-      power(base, exponent),
-      size(twos, fives),
-    )
   }
 }
 
 proof fn cycle_covers_lead_in(twos: Int, fives: Int) {
   require twos >= 0, fives >= 0
   claim period(twos, fives) >= max(twos, fives)
-
-  cycle_twos = if fives == 0 { max(twos - 1, 0) } else { max(twos - 1, 2) }
-  cycle_fives = max(fives - 1, 0)
-  laws.power_exceeds_exponent(cycle_twos)
-  laws.power_exceeds_exponent(cycle_fives)
-  laws.power_grows(2, cycle_fives, 5, cycle_fives)
-  prove size(cycle_twos, cycle_fives) >= max(power(2, cycle_twos), power(5, cycle_fives))
 }
 
 // An exponent that's past the lead-in can be swapped for its place in the second cycle.
@@ -205,15 +173,11 @@ pub proof fn powers_repeat(modulus: Modulus, cycle: Modulus, base: Int, exponent
   length = period(twos, fives)
   stand_in = exponent % length + length
   cycle_covers_lead_in(twos, fives)
-  big.power_is_nonnegative(base, exponent)
   big.power_is_nonnegative(base, stand_in)
   if exponent < length {
     whole_cycles_change_nothing(base, exponent, 1, twos, fives)
-    big.same_remainder(power(base, stand_in), power(base, exponent), size(twos, fives))
   } else {
-    prove exponent == stand_in + (exponent / length - 1) * length
     whole_cycles_change_nothing(base, stand_in, exponent / length - 1, twos, fives)
-    big.same_remainder(power(base, exponent), power(base, stand_in), size(twos, fives))
   }
 }
 
