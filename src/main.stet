@@ -26,23 +26,19 @@ Options is cli.Cli {
 }
 
 fn main() -> u8 {
-  Options { expression, first, last, full_length, max_exponent_digits } = cli.read<Options>(
-    "ends"
-  ) catch e {
-    return cli.report(e)
-  }
-
-  parsed = parser.parse(expression) catch e {
-    position = expression[..e.offset].char_count() + 1
+  options = cli.read<Options>("ends") catch e { return cli.report(e) }
+  expression = parser.parse(options.expression) catch e {
+    position = options.expression[..e.offset].char_count() + 1
     return io.report(2, "ends: character {position}: {system.unquoted_line(e.message)}")
   }
 
-  Console.print(report.describe(parsed, report.Request {
-    first,
-    last,
-    full_length,
-    max_exponent_digits,
-  }))
+  request = report.Request {
+    first: options.first,
+    last: options.last,
+    full_length: options.full_length,
+    max_exponent_digits: options.max_exponent_digits,
+  }
 
+  Console.print(report.describe(expression, request))
   0
 }
