@@ -15,3 +15,14 @@
    lies right on a power of ten.
 5. If a tower is too tall for its beginning to be known, I'm told so, and still get its last digits.
 6. My expression is read as a mathematician would read it, or else it's refused.
+
+## Other rules
+- A number that's no longer than the digits asked for is shown whole, with no dots.
+- The limit on an exponent applies to the product of nested ones, as in `(7^a)^b`.
+- A tower of any height is answered in full if a 0 or a 1 brings it down, as in `1^9^9^9^9`.
+- If all that's raised to a too-long exponent makes a power of ten, as in `3 * 10^10^10^10`, the
+  first digits are given, and only the length is unknown. Twos and fives pair up under such an
+  exponent only if it's written the same way for both, as in `2^9^9^9 * 5^9^9^9`.
+- Numbers are plain decimal digits, with no sign, point or commas. A refusal names the character at
+  which the expression goes wrong, counting from 1.
+- A count of digits in an option is from 1 to a trillion.
