@@ -1,38 +1,173 @@
 #!/usr/bin/env python3
-"""Compares the built program, $PROGRAM, with Python's own integers and logarithms."""
+"""Compares the built program, $PROGRAM, with Python's own integers and logarithms.
+
+An expression here is a number, or a tuple (left, operator, right).
+"""
+import collections
 import decimal
+import math
 import os
 import random
 import subprocess
+import sys
+
+sys.set_int_max_str_digits(0)
 
 BASES = [2, 3, 4, 5, 6, 7, 8, 10, 12, 15, 20, 25, 50, 99, 101, 125, 1024, 2027, 10**30 - 1, 3**200]
+DEFAULT_LIMIT = 1_000_000
+HUGE = 10**5000  # This stands for any number from here up, and counts as a too-long exponent.
 
 
-def check(expression, length, first, last):
-    options = ["--first", str(len(first)), "--last", str(len(last)), "--full-length"]
-    found = subprocess.check_output([os.environ["PROGRAM"], expression, *options], text=True)
-    expected = f"length: {length:,} digits\nfirst:  {first}...\nlast:   ...{last}\n"
-    assert found == expected, f"{expression}\nexpected:\n{expected}found:\n{found}"
+def tower(base, *floors):
+    return (base, "^", tower(*floors)) if floors else base
 
 
-def check_towers(towers, first_count, last_count):
-    """Checks a product of towers, each of which is three numbers a, b, c that stand for a^b^c."""
-    decimal.getcontext().prec = max(len(str(b**c)) for _, b, c in towers) + first_count + 200
-    log = sum(decimal.Decimal(a).log10() * b**c for a, b, c in towers)
-    first = int(10 ** (log - int(log) + first_count - 1))
+def product(*factors):
+    return (product(*factors[:-1]), "*", factors[-1]) if len(factors) > 1 else factors[0]
 
-    last = 1
-    for a, b, c in towers:
-        last = last * pow(a, b**c, 10**last_count) % 10**last_count
 
-    expression = " * ".join(f"{a}^{b}^{c}" for a, b, c in towers)
-    check(expression, int(log) + 1, str(first), str(last).zfill(last_count))
+def written(expression, bare="*^"):
+    """Uses only the brackets that are needed. The operators in `bare` need none here."""
+    if isinstance(expression, int):
+        return str(expression)
+
+    left, operator, right = expression
+    text = written(left, "*^" if operator == "*" else "") + operator + written(right, "^")
+    return text if operator in bare else f"({text})"
+
+
+def capped(expression):
+    if isinstance(expression, int):
+        return min(expression, HUGE)
+
+    left, right = capped(expression[0]), capped(expression[2])
+    if expression[1] == "*":
+        return min(left * right, HUGE)
+    if left > 1 and (left.bit_length() - 1) * right > HUGE.bit_length():
+        return HUGE
+    return min(left**right, HUGE)
+
+
+def residue(expression, modulus):
+    """Goes by Euler's totient, for a modulus whose only prime factors are 2 and 5."""
+    if isinstance(expression, int):
+        return expression % modulus
+
+    left, operator, right = expression
+    if operator == "*":
+        return residue(left, modulus) * residue(right, modulus) % modulus
+
+    exponent = capped(right)
+    if exponent == HUGE:
+        totient = modulus // math.gcd(modulus, 10) * (4 if modulus % 5 == 0 else 1)
+        exponent = residue(right, totient) + totient
+    return pow(residue(left, modulus), exponent, modulus)
+
+
+def powers(expression, limit, outer=1, too_long=()):
+    """Yields each base, its exponent, and the too-long exponents that it's under as well."""
+    if isinstance(expression, int):
+        yield expression, outer, too_long
+    elif expression[1] == "*":
+        yield from powers(expression[0], limit, outer, too_long)
+        yield from powers(expression[2], limit, outer, too_long)
+    elif len(str(exponent := outer * capped(expression[2]))) > limit or exponent >= HUGE:
+        yield from powers(expression[0], limit, outer, too_long + (expression[2],))
+    elif exponent > 0:
+        yield from powers(expression[0], limit, exponent, too_long)
+
+
+def measure(factors, count):
+    """Returns the length and first digits of a product of (base, exponent) pairs."""
+    spare = count + 200
+    decimal.getcontext().prec = len(str(sum(exponent for _, exponent in factors))) + spare + 20
+
+    # The nudge keeps a number like 3 * 10^n from being rounded down to 2999...
+    nudge = decimal.Decimal(10) ** -spare
+    log = sum((decimal.Decimal(base).log10() * exponent for base, exponent in factors), nudge)
+    return int(log) + 1, str(int(10 ** (log - int(log) + count - 1)))
+
+
+def beginning(expression, count, limit):
+    """Returns the length and the first digits, with None for what NOTES.md says is unknown."""
+    if (value := capped(expression)) < 10**count:
+        return len(str(value)), str(value)
+
+    groups = collections.defaultdict(list)
+    for base, exponent, too_long in powers(expression, limit):
+        if base > 1:
+            groups[too_long].append((base, exponent))
+
+    length, first = measure(groups.pop((), []), count)
+    if any(measure(group, 100)[1] != "1" + "0" * 99 for group in groups.values()):
+        return None, None
+    return None if groups else length, first + "..."
+
+
+def check(expression, first_count, last_count, limit=DEFAULT_LIMIT):
+    """Returns the kind of answer that was expected and found."""
+    length, first = beginning(expression, first_count, limit)
+    too_tall = f"unknown, as the tower is too tall (an exponent has more than {limit:,} digits)"
+    if first is None:
+        kind, length, first = "last digits only", "unknown", too_tall
+    elif length is None:
+        kind, length = "no length", too_tall
+    else:
+        kind = "both ends" if first.endswith("...") else "whole"
+        length = "1 digit" if length == 1 else f"{length:,} digits"
+
+    last = str(residue(expression, 10**last_count))
+    if capped(expression) >= 10**last_count:
+        last = "..." + last.zfill(last_count)
+
+    arguments = [written(expression), "--first", str(first_count), "--last", str(last_count)]
+    arguments += ["--full-length", "--max-exponent-digits", str(limit)]
+    found = subprocess.check_output([os.environ["PROGRAM"], *arguments], text=True, timeout=60)
+    expected = f"length: {length}\nfirst:  {first}\nlast:   {last}\n"
+    assert found == expected, f"{arguments}\nexpected:\n{expected}found:\n{found}"
+    return kind
+
+
+def any_exponent():
+    height = rng.choice([1, 1, 2, 2, 2, 3, 3, 4, 7])
+    floors = [rng.choice([0, 1, 2, 2, 2, 3, 3, 3, 4, 5, 6, 9, 10, 20]) for _ in range(height)]
+    return product(tower(*floors), rng.randint(0, 99)) if rng.random() < 0.2 else tower(*floors)
+
+
+def any_expression(depth):
+    shape = rng.choice(["number", "product", "power", "power", "pair"]) if depth else "number"
+    if shape == "number":
+        return rng.choice(BASES + [0, 1, 1, 10, 100, 1000])
+    if shape == "product":
+        return product(any_expression(depth - 1), any_expression(depth - 1))
+    if shape == "power":
+        return tower(any_expression(depth - 1), any_exponent())
+
+    shared = any_exponent()  # Twos and fives under this may or may not pair up.
+    return product(tower(rng.choice([2, 4, 20]), shared), tower(rng.choice([5, 25, 50]), shared))
 
 
 rng = random.Random(1)
 for _ in range(200):
     count = rng.randint(1, 4)
     towers = [(rng.choice(BASES), rng.randint(2, 30), rng.randint(12, 150)) for _ in range(count)]
-    check_towers(towers, rng.randint(1, 120), rng.randint(1, 400))
+    expression = product(*(tower(*floors) for floors in towers))
+    assert check(expression, rng.randint(1, 120), rng.randint(1, 400)) == "both ends"
 
-check_towers([(5, 5, 3125)], 1500, 3000)
+check(tower(5, 5, 3125), 1500, 3000)
+
+# These have bracketed bases and towers of up to eight floors, and each kind of answer is common.
+kinds = collections.Counter(
+    check(any_expression(4), rng.randint(1, 60), rng.randint(1, 200), rng.randint(3, 150))
+    for _ in range(1500)
+)
+assert len(kinds) == 4 and min(kinds.values()) >= 40, kinds
+
+# The longest exponent that's allowed is all nines, whether it's one number or nested ones.
+for limit in [3, 4, 9, 10, 19, 20, 21, 50, 301]:
+    for base in [2, 7, 10, 50, product(4, 25), product(3, tower(10, 1))]:
+        kind = "no length" if capped(base) in (10, 100) else "last digits only"
+        assert check(tower(base, 10**limit - 1), 30, 30, limit) == "both ends"
+        assert check(tower(tower(base, 9), 10**limit // 9), 30, 30, limit) == "both ends"
+        assert check(tower(base, 10, limit), 30, 30, limit) == kind
+        assert check(tower(tower(base, 2, limit), 5, limit), 30, 30, limit) == kind

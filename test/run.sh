@@ -24,8 +24,15 @@ expect_answer \
   '31774194932844703655...75037936463049685101 digits (a count that itself has 695,975 digits)' \
   '78330052374800555654...' '...82879357182733172343' '7^7^7^7'
 
-# Linux allows an argument 128 KiB. These fill it with the deepest expressions of each shape.
+# These exponents have a million digits, and one more than that.
 too_tall='unknown, as the tower is too tall (an exponent has more than 1,000,000 digits)'
+expect_answer \
+  '90000000000000000000...00000000000000000001 digits (a count that itself has 1,000,000 digits)' \
+  '10000000000000000000...' '...00000000000000000000' '10^(9*10^999999)'
+expect_answer "$too_tall" '10000000000000000000...' '...00000000000000000000' '10^10^1000000'
+expect_answer unknown "$too_tall" '...00000000000000000001' '7^10^1000000'
+
+# Linux allows an argument 128 KiB. These fill it with the deepest expressions of each shape.
 expect_answer unknown "$too_tall" '...04575627262464195387' "$(repeat '3^' 65000)3"
 expect_answer '1 digit' 7 7 "$(repeat '(' 65000)7$(repeat ')' 65000)"
 expect_answer '31,014 digits' '22839049868122788304...' '...07468846072767900003' "$(repeat '3*' 65000)3"
