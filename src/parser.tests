@@ -50,3 +50,60 @@ fn written(expression: Expression) -> Text {
 test "an expression reads back as it was written" (expression: Expression) {
   expect parse(written(expression)) == expression
 }
+
+// Reads an expression from the outside in, by splitting it at the operator that's worked out last.
+fn read_by_splitting(spaced: Str) -> Expression? {
+  text = spaced.trim()
+  if text.to_u64() is some(n) { return number(n) }
+
+  if outside_brackets(text, '*').last() is some(at) {
+    return :product(try read_by_splitting(text[..at]), try read_by_splitting(text[at + 1..]))
+  }
+
+  if outside_brackets(text, '^').first() is some(at) {
+    return :power(try read_by_splitting(text[..at]), try read_by_splitting(text[at + 1..]))
+  }
+
+  read_by_splitting(try (try text.strip_prefix("(")).strip_suffix(")"))
+}
+
+fn outside_brackets(text: Str, operator: u8) -> List<Int> {
+  var positions = List<Int>()
+  for at, byte in text.bytes {
+    if byte == operator and open_brackets(text[..at]) == 0 { positions.push(at) }
+  }
+
+  positions
+}
+
+fn open_brackets(text: Str) -> Int { text.count("(") - text.count(")") }
+
+fn can_be_finished(start: Str) -> Bool {
+  closing = ")".repeat(max(open_brackets(start), 0))
+  ["", "1"].any(operand => read_by_splitting(start + operand + closing) is not none)
+}
+
+// Tries every text that begins with `start`, until it has gone wrong or is `longest` bytes long.
+fn try_every_text(start: Str, longest: Size) {
+  found: Expression? = parse(start) catch e {
+    if not can_be_finished(start) {
+      expect e.offset == start.size - 1
+      return
+    }
+
+    expect e.offset == start.size
+    none
+  }
+
+  expect found == read_by_splitting(start)
+  if start.size == longest { return }
+
+  // A digit shows its position, so that no two operands are alike.
+  for next in ["{start.size}"[..], "*", "^", "(", ")", " ", "-"] {
+    try_every_text(start + next, longest)
+  }
+}
+
+test "every short text is read as a mathematician would, or refused where it goes wrong" {
+  try_every_text("", 8)
+}
