@@ -8,6 +8,9 @@ import ./naturals { divide, nat, quotient, subtract }
 pub data Bounds { low: Nat, high: Nat, places: Size }
 
 pub fn Bounds.exact(n: Nat, places: Size) -> Bounds {
+  claim result.places == places
+  claim result.low.value() == n.value() * power(2, places) == result.high.value()
+
   Bounds { low: n.shl(places), high: n.shl(places), places }
 }
 
@@ -23,11 +26,18 @@ pub fn Bounds.of_fraction(numerator: Nat, denominator: Nat, places: Size) -> Bou
 
 pub fn Bounds.add(self, other: Bounds) -> Bounds {
   require @places == other.places
+  claim result.places == @places
+  claim result.low.value() == @low.value() + other.low.value()
+  claim result.high.value() == @high.value() + other.high.value()
 
   Bounds { low: @low.add(other.low), high: @high.add(other.high), places: @places }
 }
 
 pub fn Bounds.times(self, n: Nat) -> Bounds {
+  claim result.places == @places
+  claim result.low.value() == @low.value() * n.value()
+  claim result.high.value() == @high.value() * n.value()
+
   Bounds { low: @low.mul(n), high: @high.mul(n), places: @places }
 }
 
@@ -81,6 +91,10 @@ pub fn Bounds.whole_part(self) -> Nat? {
 }
 
 pub fn Bounds.minus(self, n: Nat) -> Bounds {
+  claim result.places == @places
+  claim result.low.value() == @low.value() - n.value() * power(2, @places)
+  claim result.high.value() == @high.value() - n.value() * power(2, @places)
+
   scaled = n.shl(@places)
   Bounds { low: subtract(@low, scaled), high: subtract(@high, scaled), places: @places }
 }
