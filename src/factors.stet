@@ -23,19 +23,60 @@ pub spec fn product_value(powers: [Power]) -> Int {
 // have too many zeros to count, and then `zeros` is none.
 pub data Factors { core: List<Power>, zeros: Nat? }
 
+pub spec fn zeros_at_end(n: Int) -> Int {
+  claim result >= 0
+
+  if n > 0 and n % 10 == 0 { zeros_at_end(n / 10) + 1 } else { 0 }
+}
+
+// Whether expression^outer has a tall exponent, once nested ones are multiplied together.
+pub spec fn is_tall(expression: Expression, outer: Int, max_exponent_digits: Int) -> Bool {
+  match expression {
+    :number(_) => false
+    :product(left, right) =>
+      is_tall(left, outer, max_exponent_digits) or is_tall(right, outer, max_exponent_digits)
+    :power(base, exponent) => outer * exponent.value() >= power(10, max_exponent_digits)
+      or is_tall(base, outer * exponent.value(), max_exponent_digits)
+  }
+}
+
 // An exponent is *tall* if it has more than `max_exponent_digits` digits. This returns none if
-// there is one, unless all that's raised to it makes a power of ten. The expression can't be zero.
+// there is one, unless all that's raised to it makes a power of ten.
 pub fn factor(expression: Expression, max_exponent_digits: DigitCount) -> Factors? {
+  spec number = expression.value()
+  proved require number > 0
+  claim if result is some(found) {
+    number == product_value(found.core) * power(10, zeros_at_end(number))
+      and product_value(found.core) % 10 != 0
+      and if found.zeros is some(zeros) { zeros.value() == zeros_at_end(number) }
+  }
+
+  claim is_tall(expression, 1, max_exponent_digits)
+    or (result is some(found) and found.zeros is not none)
+
   var groups = Groups { max_exponent_digits }
   groups.collect(expression, nat(1), ground)
 
   var factors = groups.exponents[ground].factors()
-  for exponents in groups.exponents[ground + 1..] {
-    tall = exponents.factors()
+  spec core = product_value(factors.core)
+  spec var all_zeros = factors.zeros?.value() else 0
+  for group in ground + 1..groups.exponents.size {
+    invariant all_zeros >= 0 and product_value(factors.core) == core
+    invariant groups_value(groups.exponents, groups.heights, group) == core * power(10, all_zeros)
+    invariant if factors.zeros is some(zeros) { zeros.value() == all_zeros } else { group > 1 }
+
+    tall = groups.exponents[group].factors()
     if not tall.core.is_empty() { return none }
     if tall.zeros != nat(0) { factors.zeros = none }
+
+    spec tens = tall.zeros?.value() else 0
+    spec height = groups.heights[group].value
+    proof laws.exponents_multiply(10, tens, height)
+    proof big.exponents_add(10, all_zeros, tens * height)
+    spec all_zeros += tens * height
   }
 
+  proof zeros_are_counted(core, all_zeros)
   factors
 }
 
@@ -46,7 +87,17 @@ type Groups {
 
   // Leads from a group, by one more tall exponent, to another.
   above: Map<(GroupIndex, Expression), GroupIndex> = Map(),
+
+  // What each group is raised to, which is the product of its tall exponents.
+  heights: ProofOnly<List<Height>> = proof_only([Height { value: 1 }]),
 }
+  claim @heights.size == @exponents.size > ground and @heights[ground].value == 1
+  claim every height in @heights { height.value >= 0 }
+  claim every key, group in @above {
+    key.0 < @heights.size
+      and group < @heights.size
+      and @heights[group].value == @heights[key.0].value * key.1.value()
+  }
 
 type GroupIndex = Size
 
@@ -54,29 +105,78 @@ const ground = 0  // This group is under no tall exponent.
 
 // Multiplies a group by expression^outer.
 fn Groups.collect(edit self, expression: Expression, outer: Nat, group: GroupIndex) {
+  require group < @exponents.size
+  proved require outer.value() == 0 or expression.value() > 0
+  claim @keeps_groups_of(old self)
+  claim @value()
+    == (old self).value() * power(expression.value(), outer.value() * (old @heights)[group].value)
+  claim is_tall(expression, outer.value(), @max_exponent_digits)
+    or @exponents.size == old @exponents.size
+
   if outer.is_zero() { return }
 
+  spec height = @heights[group].value
+  spec raised_to = outer.value() * height
   match expression {
-    :number(base) => @exponents[group].multiply_by(base, outer)
+    :number(base) => {
+      spec before = @exponents
+      @exponents[group].multiply_by(base, outer)
+      proof laws.exponents_multiply(base.value(), outer.value(), height)
+      proof group_grows(
+        before,
+        @exponents,
+        @heights,
+        group,
+        power(base.value(), outer.value()),
+        before.size,
+      )
+    }
     :product(left, right) => {
+      proof laws.bases_multiply(left.value(), right.value(), raised_to)
       @collect(left, outer, group)
       @collect(right, outer, group)
     }
-    :power(base, exponent) => match combined_exponent(outer, exponent, @max_exponent_digits) {
-      some(combined) => @collect(base, combined, group)
-      none => @collect(base, outer, @group_above(group, exponent))
+    :power(base, exponent) => {
+      proof laws.exponents_multiply(base.value(), exponent.value(), raised_to)
+      proof laws.power_of_zero_and_one(exponent.value())
+      match combined_exponent(outer, exponent, @max_exponent_digits) {
+        some(combined) => @collect(base, combined, group)
+        none => @collect(base, outer, @group_above(group, exponent))
+      }
     }
   }
 }
 
 fn Groups.group_above(edit self, group: GroupIndex, tall_exponent: Expression) -> GroupIndex {
+  require group < @exponents.size
+  claim @keeps_groups_of(old self) and @value() == (old self).value()
+  claim result < @heights.size
+    and @heights[result].value == @heights[group].value * tall_exponent.value()
+
   found = @above.get_or_insert((group, copy tall_exponent), @exponents.size)
-  if found == @exponents.size { @exponents.push(Exponents {}) }
+  if found == @exponents.size {
+    spec height = Height { value: @heights[group].value * tall_exponent.value() }
+    spec exponents = @exponents
+    spec heights = @heights
+    @exponents.push(Exponents {})
+    @heights = proof_only(@heights + [height])
+    proof same_groups(exponents, @exponents, heights, @heights, found)
+    proof laws.power_of_zero_and_one(height.value)
+  }
+
   found
 }
 
 // (a^exponent)^outer is a to the product of the two. Returns none if that has too many digits.
 fn combined_exponent(outer: Nat, exponent: Expression, max_digits: DigitCount) -> Nat? {
+  spec exact_product = outer.value() * exponent.value()
+  proved require outer.value() > 0
+  claim if result is some(combined) {
+    combined.value() == exact_product < power(10, max_digits)
+  } else {
+    exact_product >= power(10, max_digits)
+  }
+
   product = outer.mul(try exact.evaluate(exponent, digits.enough_bits(max_digits)))
   if digits.fits(product, max_digits) { product } else { none }
 }

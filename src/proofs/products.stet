@@ -152,3 +152,68 @@ proof fn twos_and_fives_pair_up(twos: Int, fives: Int, others: Int) {
     fives_add_no_two(others, fives - twos)
   }
 }
+
+spec data Height { value: Int }
+
+// The product of the first `count` groups.
+spec fn groups_value(groups: [Exponents], heights: [Height], count: Int) -> Int {
+  if not 0 < count <= min(groups.size, heights.size) { return 1 }
+
+  groups_value(groups, heights, count - 1)
+    * power(groups[count - 1].value(), heights[count - 1].value)
+}
+
+spec fn Groups.value(self) -> Int { groups_value(@exponents, @heights, @exponents.size) }
+
+spec fn Groups.keeps_groups_of(self, earlier: Groups) -> Bool {
+  earlier.heights.is_prefix_of(@heights) and @max_exponent_digits == earlier.max_exponent_digits
+}
+
+proof fn same_groups(
+  before: [Exponents],
+  after: [Exponents],
+  heights: [Height],
+  more_heights: [Height],
+  count: Int,
+) {
+  require count <= min(before.size, after.size), count <= min(heights.size, more_heights.size)
+  require every i in 0..count {
+    after[i].value() == before[i].value() and heights[i] == more_heights[i]
+  }
+
+  claim groups_value(after, more_heights, count) == groups_value(before, heights, count)
+  decreases count
+
+  if count > 0 { same_groups(before, after, heights, more_heights, count - 1) }
+}
+
+proof fn group_grows(
+  before: [Exponents],
+  after: [Exponents],
+  heights: [Height],
+  at: Int,
+  factor: Int,
+  count: Int,
+) {
+  require 0 <= at < count <= heights.size, before.size == after.size == heights.size
+  require after[at].value() == before[at].value() * factor
+  require every i in 0..count { i == at or identical(after[i], before[i]) }
+  claim groups_value(after, heights, count)
+    == groups_value(before, heights, count) * power(factor, heights[at].value)
+  decreases count
+
+  if at == count - 1 {
+    same_groups(before, after, heights, heights, at)
+    laws.bases_multiply(before[at].value(), factor, heights[at].value)
+  } else {
+    group_grows(before, after, heights, at, factor, count - 1)
+  }
+}
+
+proof fn zeros_are_counted(core: Int, zeros: Int) {
+  require core > 0, core % 10 != 0, zeros >= 0
+  claim zeros_at_end(core * power(10, zeros)) == zeros
+  decreases zeros
+
+  if zeros > 0 { zeros_are_counted(core, zeros - 1) }
+}
