@@ -1,8 +1,8 @@
 // Natural logarithms and their inverse, with lower and upper bounds.
-import big { Nat }
+import big { Nat, power }
 import ./bounds { Bounds }
 import ./naturals { nat, quotient, subtract }
-import ./series { Ratio }
+import ./series { Ratio, Series, Terms }
 
 // A series is cheap if its argument is short or tiny. So a long argument is split into pieces that
 // each have twice the bits of the one before, and are far smaller. The first has this many.
@@ -34,11 +34,18 @@ pub fn ln_of_mantissa(n: Nat, places: Size) -> Bounds {
 
 // Returns ratios from 1 to 2, whose product is exactly the mantissa.
 fn mantissa_pieces(n: Nat) -> List<Ratio> {
+  proved require n.value() > 0
+  claim every piece in result { is_from_one_to_two(piece) }
+
   var rest = Ratio { numerator: n, denominator: nat(1).shl(n.bit_length() - 1) }
   var pieces = List<Ratio>(), bits = first_piece_bits
   while n.bit_length() > 2 * bits {
+    invariant bits >= 0 and is_from_one_to_two(rest)
+    invariant every piece in pieces { is_from_one_to_two(piece) }
+
     scaled = rest.numerator.shl(bits)
     top = quotient(scaled, rest.denominator)
+    proof piece_is_split_off(rest.numerator.value(), rest.denominator.value(), power(2, bits))
     rest = Ratio { numerator: scaled, denominator: rest.denominator.mul(top) }
     pieces.push(Ratio { numerator: top, denominator: nat(1).shl(bits) })
     bits *= 2
@@ -48,51 +55,109 @@ fn mantissa_pieces(n: Nat) -> List<Ratio> {
   pieces
 }
 
-// ln(x) is 2 * (z + z^3/3 + z^5/5 + ...), where z is (x - 1) / (x + 1). The ratio x is from 1 to 2,
-// so z is at most a third.
+spec fn is_from_one_to_two(x: Ratio) -> Bool {
+  0 < x.denominator.value() <= x.numerator.value() <= 2 * x.denominator.value()
+}
+
+proof fn piece_is_split_off(numerator: Int, denominator: Int, scale: Int) {
+  top = numerator * scale / denominator
+
+  require 0 < denominator <= numerator <= 2 * denominator, scale > 0
+
+  claim scale <= top <= 2 * scale
+  claim 0 < denominator * top <= numerator * scale <= 2 * denominator * top
+
+  big.at_most_quotient(scale, numerator * scale, denominator)
+}
+
 fn ln_of_ratio(x: Ratio, places: Size) -> Bounds {
+  proved require is_from_one_to_two(x)
+
   top = subtract(x.numerator, x.denominator)
   bottom = x.numerator.add(x.denominator)
-  top_squared = top.mul(top)
-  bottom_squared = bottom.mul(bottom)
-
   series.sum(
-    k => if k == 0 {
-      Ratio { numerator: top.shl(1), denominator: bottom }
-    } else {
-      Ratio {
-        numerator: top_squared.mul(nat(2 * k - 1)),
-        denominator: bottom_squared.mul(nat(2 * k + 1)),
-      }
-    },
+    LnSeries { top, bottom, top_squared: top.mul(top), bottom_squared: bottom.mul(bottom) },
     places,
   )
+}
+
+// ln(x) is 2 * (z + z^3/3 + z^5/5 + ...), where z is (x - 1) / (x + 1), which is top / bottom.
+type LnSeries { top: Nat, bottom: Nat, top_squared: Nat, bottom_squared: Nat }
+  claim 3 * @top.value() <= @bottom.value()
+  claim @top_squared.value() == @top.value() * @top.value()
+  claim @bottom_squared.value() == @bottom.value() * @bottom.value()
+
+LnSeries is Series {
+  spec fn first_terms(self, count: Int) -> Terms { ln_terms(@top.value(), @bottom.value(), count) }
+
+  fn ratio(self, k: Size) -> Ratio {
+    if k == 0 {
+      return Ratio { numerator: @top.shl(1), denominator: @bottom }
+    }
+
+    prove 2 * @top_squared.value() <= @bottom_squared.value()
+    Ratio {
+      numerator: @top_squared.mul(nat(2 * k - 1)),
+      denominator: @bottom_squared.mul(nat(2 * k + 1)),
+    }
+  }
+}
+
+spec fn ln_terms(top: Int, bottom: Int, count: Int) -> Terms {
+  if count <= 0 { return Terms {} }
+
+  k = count - 1
+  if k == 0 { return Terms {}.and_one_more(2 * top, bottom) }
+  ln_terms(top, bottom, k).and_one_more(top * top * (2 * k - 1), bottom * bottom * (2 * k + 1))
 }
 
 // Bounds e^x, for an x that's small enough for the answer to be written out.
 pub fn exp(x: Bounds) -> Bounds {
   halvings = max(x.high.bit_length() - x.places, 0)
+  proof big.power_of_two_is_monotonic(big.bit_size(x.high.value()), x.places + halvings)
   var value = exp_of_fraction(Bounds { ..x, places: x.places + halvings })
   for _ in 0..halvings { value = value.mul(value) }
   value.shortened(x.places)
 }
 
-// Both of x's bounds are below 1.
 fn exp_of_fraction(x: Bounds) -> Bounds {
+  proved require x.high.value() < power(2, x.places)
+
   one = Bounds.exact(nat(1), x.places)
 
   // This covers the gap from x.low up to x, since e^gap is at most 1 + 2 * gap.
   var value = Bounds { ..one, high: one.high.add(subtract(x.high, x.low).shl(1)) }
 
-  // For each piece y of x.low, e^y is 1 + y + y^2/2! + y^3/3! + ...
+  // The pieces add up to x.low, so their exponentials multiply.
   var start = 0
   while start < x.places {
     end = min(max(2 * start, first_piece_bits), x.places)
     piece = x.low.shr(x.places - end).low_bits(end - start)
-    growth = series.sum(k => Ratio { numerator: piece, denominator: nat(k + 1).shl(end) }, x.places)
+    proof big.power_of_two_is_monotonic(end - start, end)
+    growth = series.sum(GrowthSeries { piece, places: end }, x.places)
     value = value.mul(one.add(growth))
     start = end
   }
 
   value
+}
+
+// e^y - 1 is y + y^2/2! + y^3/3! + ..., where y is piece / 2^places.
+type GrowthSeries { piece: Nat, places: Size }
+  claim @piece.value() < power(2, @places)
+
+GrowthSeries is Series {
+  spec fn first_terms(self, count: Int) -> Terms {
+    growth_terms(@piece.value(), power(2, @places), count)
+  }
+
+  fn ratio(self, k: Size) -> Ratio {
+    Ratio { numerator: @piece, denominator: nat(k + 1).shl(@places) }
+  }
+}
+
+spec fn growth_terms(top: Int, bottom: Int, count: Int) -> Terms {
+  if count <= 0 { return Terms {} }
+
+  growth_terms(top, bottom, count - 1).and_one_more(top, count * bottom)
 }
