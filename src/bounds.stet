@@ -1,15 +1,40 @@
 // Fixed-point numbers of any length, with a lower and an upper bound. Every step rounds the lower
 // bound down and the upper one up, so too few places can leave a question open, but can't give a
 // wrong answer.
+part proofs/enclosures
+
 import big { Nat, power }
+import ./exponential { Fixed, exp_at_least, exp_at_most, fixed }
+import ./fractions { Fraction, fraction }
 import ./naturals { divide, nat, quotient, subtract }
 
 // A real number that's at least low / 2^places, and at most high / 2^places.
 pub data Bounds { low: Nat, high: Nat, places: Size }
 
+pub spec fn Bounds.lower(self) -> Fixed { fixed(@low.value(), @places) }
+pub spec fn Bounds.upper(self) -> Fixed { fixed(@high.value(), @places) }
+
+pub spec fn Bounds.is_within(self, wider: Bounds) -> Bool {
+  wider.lower().value().at_most(@lower().value())
+    and @upper().value().at_most(wider.upper().value())
+}
+
+// Whether ln(r) is between the bounds.
+pub spec fn Bounds.holds_ln(self, r: Fraction) -> Bool {
+  opaque
+  exp_at_most(@lower(), r) and exp_at_least(@upper(), r)
+}
+
+// Whether e^x is between the bounds, for every x from `low` to `high`.
+pub spec fn Bounds.holds_exp(self, low: Fixed, high: Fixed) -> Bool {
+  opaque
+  exp_at_least(low, @lower().value()) and exp_at_most(high, @upper().value())
+}
+
 pub fn Bounds.exact(n: Nat, places: Size) -> Bounds {
   claim result.places == places
   claim result.low.value() == n.value() * power(2, places) == result.high.value()
+  claim if n.value() == 0 { result.holds_ln(fraction(1, 1)) } by { exponential.exp_of_zero(places) }
 
   Bounds { low: n.shl(places), high: n.shl(places), places }
 }
@@ -29,6 +54,13 @@ pub fn Bounds.add(self, other: Bounds) -> Bounds {
   claim result.places == @places
   claim result.low.value() == @low.value() + other.low.value()
   claim result.high.value() == @high.value() + other.high.value()
+  claim every r: Fraction {
+    every s: Fraction {
+      if @holds_ln(r) and other.holds_ln(s) { result.holds_ln(r.times(s)) }
+    }
+  } by {
+    logarithms_add(self, other, result)
+  }
 
   Bounds { low: @low.add(other.low), high: @high.add(other.high), places: @places }
 }
@@ -37,6 +69,11 @@ pub fn Bounds.times(self, n: Nat) -> Bounds {
   claim result.places == @places
   claim result.low.value() == @low.value() * n.value()
   claim result.high.value() == @high.value() * n.value()
+  claim every r: Fraction {
+    if @holds_ln(r) { result.holds_ln(r.raised(n.value())) }
+  } by {
+    logarithm_multiplies(self, r, n.value(), result)
+  }
 
   Bounds { low: @low.mul(n), high: @high.mul(n), places: @places }
 }
@@ -72,6 +109,12 @@ pub fn Bounds.shortened(self, places: Size) -> Bounds {
   claim result.places == places
   claim result.low.value() * power(2, @places - places) <= @low.value()
   claim result.high.value() * power(2, @places - places) >= @high.value()
+  claim @is_within(result) by { big.exponents_add(2, places, @places - places) }
+  claim every r: Fraction {
+    if @holds_ln(r) { result.holds_ln(r) }
+  } by {
+    wider_bounds_hold_ln(self, result, r)
+  }
 
   dropped = @places - places
   Bounds { low: @low.shr(dropped), high: shift_rounding_up(@high, dropped), places }

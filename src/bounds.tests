@@ -1,8 +1,8 @@
 type Denominator = u32 where it >= 1
 
-data Fraction { numerator: u32, denominator: Denominator }
+data SmallFraction { numerator: u32, denominator: Denominator }
 
-fn Fraction.bounds(self, places: Size) -> Bounds {
+fn SmallFraction.bounds(self, places: Size) -> Bounds {
   Bounds.of_fraction(nat(@numerator), nat(@denominator), places)
 }
 
@@ -12,7 +12,12 @@ fn Bounds.contains(self, numerator: u64, denominator: u64) -> Bool {
     and @high.mul(Nat.from_u64(denominator)).compare(scaled) >= 0
 }
 
-test "the true answer stays between the bounds" (a: Fraction, b: Fraction, places: u8, more: u8) {
+test "the true answer stays between the bounds" (
+  a: SmallFraction,
+  b: SmallFraction,
+  places: u8,
+  more: u8,
+) {
   x = a.bounds(places)
   y = b.bounds(Int(places) + more)
   (a_top, a_bottom) = (u64(a.numerator), u64(a.denominator))

@@ -49,3 +49,14 @@ pub proof fn remainder_raised(x: Int, n: Int, m: Int) {
   require x >= 0, m > 0
   claim power(x % m, n) % m == power(x, n) % m
 }
+
+pub proof fn scaling_keeps_order(a: Int, b: Int, scale: Int) {
+  require scale >= 0
+  claim if a <= b { a * scale <= b * scale }
+  claim if scale > 0 and a * scale <= b * scale { a <= b }
+}
+
+pub proof fn products_keep_order(a: Int, b: Int, c: Int, d: Int) {
+  require 0 <= a <= b, 0 <= c <= d
+  claim a * c <= b * d
+}
