@@ -60,3 +60,21 @@ pub proof fn products_keep_order(a: Int, b: Int, c: Int, d: Int) {
   require 0 <= a <= b, 0 <= c <= d
   claim a * c <= b * d
 }
+
+// From a to b, the nth power rises by no less than its slope at a, and no more than its slope at b.
+pub proof fn powers_curve_upward(a: Int, b: Int, n: Int) {
+  require 0 <= a <= b, n >= 1
+  claim n * (b - a) * power(a, n - 1) <= power(b, n) - power(a, n) <= n * (b - a) * power(b, n - 1)
+  decreases n
+
+  if n > 1 {
+    rise = power(b, n - 1) - power(a, n - 1)
+    powers_curve_upward(a, b, n - 1)
+    power_grows_with_base(a, b, n - 1)
+    same_power(a, n - 1)
+    same_power(b, n - 1)
+    scaling_keeps_order((n - 1) * (b - a) * power(a, n - 2), rise, a)
+    scaling_keeps_order(rise, (n - 1) * (b - a) * power(b, n - 2), b)
+    scaling_keeps_order(power(a, n - 1), power(b, n - 1), b - a)
+  }
+}

@@ -1,6 +1,11 @@
 // Natural logarithms and their inverse, with lower and upper bounds.
+part proofs/ln_series
+
 import big { Nat, power }
 import ./bounds { Bounds }
+import ./exponential { Grid, exp_at_least, exp_at_most, long_step, short_step }
+import ./fractions { Fraction, fraction }
+import ./laws
 import ./naturals { nat, quotient, subtract }
 import ./series { Ratio, Series, Terms }
 
@@ -72,13 +77,27 @@ proof fn piece_is_split_off(numerator: Int, denominator: Int, scale: Int) {
 
 fn ln_of_ratio(x: Ratio, places: Size) -> Bounds {
   proved require is_from_one_to_two(x)
+  claim result.places == places
+  claim result.holds_ln(fraction(x.numerator.value(), x.denominator.value()))
 
   top = subtract(x.numerator, x.denominator)
   bottom = x.numerator.add(x.denominator)
-  series.sum(
-    LnSeries { top, bottom, top_squared: top.mul(top), bottom_squared: bottom.mul(bottom) },
-    places,
+  terms = LnSeries { top, bottom, top_squared: top.mul(top), bottom_squared: bottom.mul(bottom) }
+  found = series.sum(terms, places)
+
+  spec ratio = ratio_for(terms.top.value(), terms.bottom.value())
+  prove every count: Size {
+    if count >= 1 and Series.first_terms(terms, count).are_within(found) { found.holds_ln(ratio) }
+  } by {
+    ln_terms_bound_ln(terms.top.value(), terms.bottom.value(), count, found)
+  }
+
+  proof bounds.equal_ratios_share_ln(
+    found,
+    ratio,
+    fraction(x.numerator.value(), x.denominator.value()),
   )
+  found
 }
 
 // ln(x) is 2 * (z + z^3/3 + z^5/5 + ...), where z is (x - 1) / (x + 1), which is top / bottom.

@@ -31,3 +31,11 @@ proof fn wider_bounds_hold_ln(a: Bounds, wider: Bounds, r: Fraction) {
   exponential.at_most_loosens(a.lower(), r, wider.lower(), r)
   exponential.at_least_loosens(a.upper(), r, wider.upper(), r)
 }
+
+pub proof fn equal_ratios_share_ln(a: Bounds, r: Fraction, same: Fraction) {
+  require a.holds_ln(r), r.equals(same)
+  claim a.holds_ln(same)
+
+  exponential.at_most_loosens(a.lower(), r, a.lower(), same)
+  exponential.at_least_loosens(a.upper(), r, a.upper(), same)
+}
