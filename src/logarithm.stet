@@ -16,43 +16,74 @@ const first_piece_bits = 4
 pub data Constants { ln2: Bounds, ln10: Bounds }
 
 pub fn constants(places: Size) -> Constants {
+  claim result.ln2.places == places and result.ln2.holds_ln(fraction(2, 1))
+  claim result.ln10.places == places and result.ln10.holds_ln(fraction(10, 1))
+
   // Two and ten are products of these three ratios, whose series converge quickly.
   a = ln_of_ratio(Ratio { numerator: nat(16), denominator: nat(15) }, places)
   b = ln_of_ratio(Ratio { numerator: nat(25), denominator: nat(24) }, places)
   c = ln_of_ratio(Ratio { numerator: nat(81), denominator: nat(80) }, places)
+  ln2 = a.times(nat(7)).add(b.times(nat(5))).add(c.times(nat(3)))
+  ln10 = a.times(nat(23)).add(b.times(nat(17))).add(c.times(nat(10)))
 
-  Constants {
-    ln2: a.times(nat(7)).add(b.times(nat(5))).add(c.times(nat(3))),
-    ln10: a.times(nat(23)).add(b.times(nat(17))).add(c.times(nat(10))),
-  }
+  proof bounds.equal_ratios_share_ln(ln2, product_of_ratios(7, 5, 3), fraction(2, 1))
+  proof bounds.equal_ratios_share_ln(ln10, product_of_ratios(23, 17, 10), fraction(10, 1))
+  Constants { ln2, ln10 }
 }
 
-// Bounds the logarithm of what's left of `n` when it has been halved `n.bit_length() - 1` times,
-// which is from 1 to 2.
+spec fn product_of_ratios(a: Int, b: Int, c: Int) -> Fraction {
+  fraction(16, 15).raised(a).times(fraction(25, 24).raised(b)).times(fraction(81, 80).raised(c))
+}
+
+// What's left of `n` when it has been halved until it's from 1 to 2.
+pub spec fn mantissa(n: Nat) -> Fraction {
+  fraction(n.value(), power(2, big.bit_size(n.value()) - 1))
+}
+
 pub fn ln_of_mantissa(n: Nat, places: Size) -> Bounds {
   require not n.is_zero()
+  claim result.places == places and result.holds_ln(mantissa(n))
 
+  pieces = mantissa_pieces(n)
   var total = Bounds.exact(nat(0), places)
-  for piece in mantissa_pieces(n) { total = total.add(ln_of_ratio(piece, places)) }
+  for done, piece in pieces {
+    invariant total.places == places and total.holds_ln(product(pieces[..done]))
+
+    total = total.add(ln_of_ratio(piece, places))
+  }
+
+  proof bounds.equal_ratios_share_ln(total, product(pieces), mantissa(n))
   total
 }
 
-// Returns ratios from 1 to 2, whose product is exactly the mantissa.
+spec fn product(ratios: [Ratio]) -> Fraction {
+  last = ratios.last() else return fraction(1, 1)
+  product(ratios[..ratios.size - 1]).times(value_of(last))
+}
+
+spec fn value_of(x: Ratio) -> Fraction {
+  fraction(x.numerator.value(), max(x.denominator.value(), 1))
+}
+
 fn mantissa_pieces(n: Nat) -> List<Ratio> {
   proved require n.value() > 0
   claim every piece in result { is_from_one_to_two(piece) }
+  claim product(result).equals(mantissa(n))
 
   var rest = Ratio { numerator: n, denominator: nat(1).shl(n.bit_length() - 1) }
   var pieces = List<Ratio>(), bits = first_piece_bits
   while n.bit_length() > 2 * bits {
     invariant bits >= 0 and is_from_one_to_two(rest)
     invariant every piece in pieces { is_from_one_to_two(piece) }
+    invariant product(pieces).times(value_of(rest)).equals(mantissa(n))
 
     scaled = rest.numerator.shl(bits)
     top = quotient(scaled, rest.denominator)
-    proof piece_is_split_off(rest.numerator.value(), rest.denominator.value(), power(2, bits))
+    proof piece_is_split_off(value_of(rest), power(2, bits), product(pieces), mantissa(n))
+    spec with_top = product(pieces).times(fraction(top.value(), power(2, bits)))
     rest = Ratio { numerator: scaled, denominator: rest.denominator.mul(top) }
     pieces.push(Ratio { numerator: top, denominator: nat(1).shl(bits) })
+    prove product(pieces) == with_top
     bits *= 2
   }
 
@@ -64,21 +95,10 @@ spec fn is_from_one_to_two(x: Ratio) -> Bool {
   0 < x.denominator.value() <= x.numerator.value() <= 2 * x.denominator.value()
 }
 
-proof fn piece_is_split_off(numerator: Int, denominator: Int, scale: Int) {
-  top = numerator * scale / denominator
-
-  require 0 < denominator <= numerator <= 2 * denominator, scale > 0
-
-  claim scale <= top <= 2 * scale
-  claim 0 < denominator * top <= numerator * scale <= 2 * denominator * top
-
-  big.at_most_quotient(scale, numerator * scale, denominator)
-}
-
 fn ln_of_ratio(x: Ratio, places: Size) -> Bounds {
   proved require is_from_one_to_two(x)
   claim result.places == places
-  claim result.holds_ln(fraction(x.numerator.value(), x.denominator.value()))
+  claim result.holds_ln(value_of(x))
 
   top = subtract(x.numerator, x.denominator)
   bottom = x.numerator.add(x.denominator)
@@ -92,11 +112,7 @@ fn ln_of_ratio(x: Ratio, places: Size) -> Bounds {
     ln_terms_bound_ln(terms.top.value(), terms.bottom.value(), count, found)
   }
 
-  proof bounds.equal_ratios_share_ln(
-    found,
-    ratio,
-    fraction(x.numerator.value(), x.denominator.value()),
-  )
+  proof bounds.equal_ratios_share_ln(found, ratio, value_of(x))
   found
 }
 

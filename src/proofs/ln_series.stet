@@ -336,3 +336,24 @@ proof fn ln_terms_bound_ln(top: Int, bottom: Int, count: Int, found: Bounds) {
     long_steps_reach_ratio(top, bottom, count, grid.size(), grid.steps(high))
   }
 }
+
+// One pass of the loop in `mantissa_pieces`.
+proof fn piece_is_split_off(rest: Fraction, scale: Int, earlier: Fraction, whole: Fraction) {
+  top = rest.top * scale / rest.bottom
+
+  require rest.bottom <= rest.top <= 2 * rest.bottom, scale > 0, earlier.times(rest).equals(whole)
+
+  claim scale <= top <= 2 * scale
+  claim 0 < rest.bottom * top <= rest.top * scale <= 2 * rest.bottom * top
+  claim earlier
+    .times(fraction(top, scale))
+    .times(fraction(rest.top * scale, rest.bottom * top))
+    .equals(whole)
+
+  big.at_most_quotient(scale, rest.top * scale, rest.bottom)
+  big.multiply_both_sides(
+    top * scale,
+    earlier.top * rest.top * whole.bottom,
+    whole.top * earlier.bottom * rest.bottom,
+  )
+}
