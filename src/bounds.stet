@@ -4,8 +4,9 @@
 part proofs/enclosures
 
 import big { Nat, power }
-import ./exponential { Fixed, exp_at_least, exp_at_most, fixed }
+import ./exponential { Fixed, Span, exp_at_least, exp_at_most, fixed, span }
 import ./fractions { Fraction, fraction }
+import ./laws
 import ./naturals { divide, nat, quotient, subtract }
 
 // A real number that's at least low / 2^places, and at most high / 2^places.
@@ -25,10 +26,10 @@ pub spec fn Bounds.holds_ln(self, r: Fraction) -> Bool {
   exp_at_most(@lower(), r) and exp_at_least(@upper(), r)
 }
 
-// Whether e^x is between the bounds, for every x from `low` to `high`.
-pub spec fn Bounds.holds_exp(self, low: Fixed, high: Fixed) -> Bool {
+// Whether e^x is between the bounds, for every x in the span.
+pub spec fn Bounds.holds_exp(self, x: Span) -> Bool {
   opaque
-  exp_at_least(low, @lower().value()) and exp_at_most(high, @upper().value())
+  exp_at_least(x.lower(), @lower().value()) and exp_at_most(x.upper(), @upper().value())
 }
 
 pub fn Bounds.exact(n: Nat, places: Size) -> Bounds {
@@ -83,6 +84,15 @@ pub fn Bounds.mul(self, other: Bounds) -> Bounds {
   claim result.places == @places
   claim result.low.value() * power(2, other.places) <= @low.value() * other.low.value()
   claim result.high.value() * power(2, other.places) >= @high.value() * other.high.value()
+  claim every x: Span {
+    every y: Span {
+      if x.places == y.places and @holds_exp(x) and other.holds_exp(y) {
+        result.holds_exp(span(x.low + y.low, x.high + y.high, x.places))
+      }
+    }
+  } by {
+    exponentials_multiply(self, other, result)
+  }
 
   Bounds {
     low: @low.mul(other.low).shr(other.places),
@@ -114,6 +124,12 @@ pub fn Bounds.shortened(self, places: Size) -> Bounds {
     if @holds_ln(r) { result.holds_ln(r) }
   } by {
     wider_bounds_hold_ln(self, result, r)
+  }
+
+  claim every x: Span {
+    if @holds_exp(x) { result.holds_exp(x) }
+  } by {
+    wider_bounds_hold_exp(self, result, x)
   }
 
   dropped = @places - places

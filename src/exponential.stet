@@ -21,6 +21,19 @@ pub spec fn fixed(units: Int, places: Int) -> Fixed {
 
 pub spec fn Fixed.value(self) -> Fraction { fraction(@units, power(2, @places)) }
 
+// The numbers from low / 2^places to high / 2^places.
+pub spec data Span { low: Int, high: Int, places: Int }
+  where low >= 0 and high >= 0 and 0 <= places <= most_places
+
+pub spec fn span(low: Int, high: Int, places: Int) -> Span {
+  require low >= 0, high >= 0, 0 <= places <= most_places
+
+  Span { low, high, places }
+}
+
+pub spec fn Span.lower(self) -> Fixed { fixed(@low, @places) }
+pub spec fn Span.upper(self) -> Fixed { fixed(@high, @places) }
+
 // A grid of 2^bits steps to the unit, which is so fine that every Fixed lies on it.
 pub spec data Grid { bits: Int } where bits >= most_places
 

@@ -1,9 +1,9 @@
 // Natural logarithms and their inverse, with lower and upper bounds.
-part proofs/ln_series
+part proofs/ln_series, proofs/exp_series
 
 import big { Nat, power }
 import ./bounds { Bounds }
-import ./exponential { Grid, exp_at_least, exp_at_most, long_step, short_step }
+import ./exponential { Fixed, Grid, exp_at_least, exp_at_most, fixed, long_step, short_step, span }
 import ./fractions { Fraction, fraction }
 import ./laws
 import ./naturals { nat, quotient, subtract }
@@ -148,33 +148,72 @@ spec fn ln_terms(top: Int, bottom: Int, count: Int) -> Terms {
 
 // Bounds e^x, for an x that's small enough for the answer to be written out.
 pub fn exp(x: Bounds) -> Bounds {
+  spec low = x.low.value()
+  spec high = x.high.value()
+  claim result.places == x.places and result.holds_exp(span(low, high, x.places))
+
   halvings = max(x.high.bit_length() - x.places, 0)
-  proof big.power_of_two_is_monotonic(big.bit_size(x.high.value()), x.places + halvings)
+  proof big.power_of_two_is_monotonic(big.bit_size(high), x.places + halvings)
   var value = exp_of_fraction(Bounds { ..x, places: x.places + halvings })
-  for _ in 0..halvings { value = value.mul(value) }
+  for done in 0..halvings {
+    invariant value.places == x.places + halvings
+    invariant value.holds_exp(span(low * power(2, done), high * power(2, done), value.places))
+
+    value = value.mul(value)
+  }
+
+  proof bounds.more_places_change_no_exp(value, span(low, high, x.places), halvings)
   value.shortened(x.places)
 }
 
 fn exp_of_fraction(x: Bounds) -> Bounds {
+  spec low = x.low.value()
+  spec gap = x.high.value() - low
   proved require x.high.value() < power(2, x.places)
-
-  one = Bounds.exact(nat(1), x.places)
+  claim result.places == x.places and result.holds_exp(span(low, low + gap, x.places))
 
   // This covers the gap from x.low up to x, since e^gap is at most 1 + 2 * gap.
+  one = Bounds.exact(nat(1), x.places)
   var value = Bounds { ..one, high: one.high.add(subtract(x.high, x.low).shl(1)) }
+  proof gap_is_covered(gap, value)
 
   // The pieces add up to x.low, so their exponentials multiply.
   var start = 0
   while start < x.places {
+    spec done = rounded_down(low, x.places - start)
+
+    invariant 0 <= start <= x.places and value.places == x.places
+    invariant done >= 0 and value.holds_exp(span(done, done + gap, x.places))
+
     end = min(max(2 * start, first_piece_bits), x.places)
     piece = x.low.shr(x.places - end).low_bits(end - start)
     proof big.power_of_two_is_monotonic(end - start, end)
-    growth = series.sum(GrowthSeries { piece, places: end }, x.places)
-    value = value.mul(one.add(growth))
+    proof piece_is_next(low, x.places - end, end - start)
+    spec y = span(piece.value(), piece.value(), end)
+    factor = exp_of_piece(GrowthSeries { piece, places: end }, x.places)
+    proof bounds.more_places_change_no_exp(factor, y, x.places - end)
+    value = value.mul(factor)
     start = end
   }
 
   value
+}
+
+fn exp_of_piece(terms: GrowthSeries, places: Size) -> Bounds {
+  spec y = fixed(terms.piece.value(), terms.places)
+  claim result.holds_exp(span(y.units, y.units, y.places))
+
+  growth = series.sum(terms, places)
+  found = Bounds.exact(nat(1), places).add(growth)
+  prove every count: Size {
+    if count >= 1 and Series.first_terms(terms, count).are_within(growth) {
+      found.holds_exp(span(y.units, y.units, y.places))
+    }
+  } by {
+    growth_terms_bound_exp(y, count, growth, found)
+  }
+
+  found
 }
 
 // e^y - 1 is y + y^2/2! + y^3/3! + ..., where y is piece / 2^places.
@@ -192,6 +231,10 @@ GrowthSeries is Series {
 }
 
 spec fn growth_terms(top: Int, bottom: Int, count: Int) -> Terms {
+  claim if top >= 0 and bottom > 0 {
+    result.sum >= 0 and result.last_term >= 0 and result.denominator > 0
+  }
+
   if count <= 0 { return Terms {} }
 
   growth_terms(top, bottom, count - 1).and_one_more(top, count * bottom)

@@ -39,3 +39,55 @@ pub proof fn equal_ratios_share_ln(a: Bounds, r: Fraction, same: Fraction) {
   exponential.at_most_loosens(a.lower(), r, a.lower(), same)
   exponential.at_least_loosens(a.upper(), r, a.upper(), same)
 }
+
+proof fn exponentials_multiply(a: Bounds, b: Bounds, product: Bounds) {
+  one = power(2, b.places)
+
+  require product.places == a.places
+  require product.low.value() * one <= a.low.value() * b.low.value()
+  require product.high.value() * one >= a.high.value() * b.high.value()
+
+  claim every x: Span {
+    every y: Span {
+      if x.places == y.places and a.holds_exp(x) and b.holds_exp(y) {
+        product.holds_exp(span(x.low + y.low, x.high + y.high, x.places))
+      }
+    }
+  } by {
+    sum = span(x.low + y.low, x.high + y.high, x.places)
+    low = a.lower().value().times(b.lower().value())
+    high = a.upper().value().times(b.upper().value())
+    exponential.at_least_adds(x.lower(), a.lower().value(), y.lower(), b.lower().value())
+    exponential.at_most_adds(x.upper(), a.upper().value(), y.upper(), b.upper().value())
+    laws.scaling_keeps_order(product.low.value() * one, low.top, power(2, a.places))
+    laws.scaling_keeps_order(high.top, product.high.value() * one, power(2, a.places))
+    exponential.at_least_loosens(sum.lower(), low, sum.lower(), product.lower().value())
+    exponential.at_most_loosens(sum.upper(), high, sum.upper(), product.upper().value())
+  }
+}
+
+proof fn wider_bounds_hold_exp(a: Bounds, wider: Bounds, x: Span) {
+  require a.holds_exp(x), a.is_within(wider)
+  claim wider.holds_exp(x)
+
+  exponential.at_least_loosens(x.lower(), a.lower().value(), x.lower(), wider.lower().value())
+  exponential.at_most_loosens(x.upper(), a.upper().value(), x.upper(), wider.upper().value())
+}
+
+pub proof fn more_places_change_no_exp(a: Bounds, x: Span, more: Size) {
+  longer = span(x.low * power(2, more), x.high * power(2, more), x.places + more)
+
+  require x.places + more <= Size.largest()
+
+  claim a.holds_exp(x) == a.holds_exp(longer)
+
+  (low, high) = (a.lower().value(), a.upper().value())
+  big.exponents_add(2, x.places, more)
+  if a.holds_exp(x) {
+    exponential.at_least_loosens(x.lower(), low, longer.lower(), low)
+    exponential.at_most_loosens(x.upper(), high, longer.upper(), high)
+  } else if a.holds_exp(longer) {
+    exponential.at_least_loosens(longer.lower(), low, x.lower(), low)
+    exponential.at_most_loosens(longer.upper(), high, x.upper(), high)
+  }
+}
