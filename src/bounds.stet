@@ -103,7 +103,7 @@ pub fn Bounds.mul(self, other: Bounds) -> Bounds {
 
 // The quotient has as many places as `self`.
 pub fn Bounds.div(self, other: Bounds) -> Bounds {
-  claim result.places == @places
+  claim result.places == @places and other.low.value() > 0
   claim result.low.value() * other.high.value() <= @low.value() * power(2, other.places)
   claim result.high.value() * other.low.value() >= @high.value() * power(2, other.places)
 

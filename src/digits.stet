@@ -35,3 +35,16 @@ pub fn fits(n: Nat, count: DigitCount) -> Bool {
   // 2^(3 * count) is below 10^count, which is slow to work out when the count is large.
   n.bit_length() <= 3 * count or n.compare(nat(10).pow(count)) < 0
 }
+
+pub proof fn length_is_set_by_powers(n: Int, count: Int) {
+  require n >= 0, count >= 0, n > 0 or count > 0
+  claim (decimal(n).size <= count) == (n < power(10, count))
+  decreases count
+
+  if count > 0 and n >= 10 { length_is_set_by_powers(n / 10, count - 1) }
+}
+
+// The first `count` bytes, or all of them if there are fewer.
+pub spec fn start_of(written: [u8], count: Int) -> [u8] {
+  written[..min(max(count, 0), written.size)]
+}

@@ -253,3 +253,46 @@ pub proof fn sides_meet(r: Fraction, x: Fixed, s: Fraction) {
   laws.scaling_keeps_order(need + 1, n, n)
   steps_close_in(n, k, r, s)
 }
+
+// (1 - 1/n)^-k >= 1 + k/n
+proof fn long_steps_compound(n: Int, k: Int) {
+  require n >= 2, k >= 0
+  claim (n + k) * power(n - 1, k) <= n * power(n, k)
+  decreases k
+
+  if k > 0 {
+    long_steps_compound(n, k - 1)
+    laws.scaling_keeps_order((n + k - 1) * power(n - 1, k - 1), n * power(n, k - 1), n)
+    laws.scaling_keeps_order((n + k) * (n - 1), (n + k - 1) * n, power(n - 1, k - 1))
+  }
+}
+
+// e^x >= 1 + x
+proof fn exp_exceeds_its_tangent(x: Fixed) {
+  one = power(2, x.places)
+  tangent = fraction(one + x.units, one)
+  claim exp_at_least(x, tangent)
+
+  unfold exp_at_least(x, tangent)
+  prove every grid: Grid {
+    tangent.at_most(long_step(grid.size()).raised(grid.steps(x)))
+  } by {
+    (n, k) = (grid.size(), grid.steps(x))
+    long_steps_compound(n, k)
+    fractions.order_is_transitive(tangent, fraction(n + k, n), long_step(n).raised(k))
+  }
+}
+
+// If r <= e^x, x < y and e^y <= s, then r < s.
+pub proof fn sides_stay_apart(r: Fraction, x: Fixed, y: Fixed, s: Fraction) {
+  require exp_at_least(x, r), exp_at_most(y, s), r.top > 0, x.places == y.places, x.units < y.units
+  claim not s.at_most(r)
+
+  (gap, one) = (fixed(y.units - x.units, x.places), power(2, x.places))
+  tangent = fraction(one + gap.units, one)
+  exp_exceeds_its_tangent(gap)
+  at_least_adds(x, r, gap, tangent)
+  sides_meet(r.times(tangent), y, s)
+  prove r.top * s.bottom * gap.units > 0
+  laws.scaling_keeps_order(s.top * r.bottom, r.top * s.bottom, one)
+}
