@@ -33,7 +33,7 @@ pub fn find(
   }
 
   // Nothing is unknown unless the tower really is too tall.
-  claim factors.is_tall(expression, 1, max_exponent_digits)
+  claim (factors.is_tall(expression, 1, max_exponent_digits) and number >= power(10, count))
     or (result is some(found) and found.length is not none)
 
   if written_out(expression, count) is some(short) {

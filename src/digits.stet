@@ -48,3 +48,7 @@ pub proof fn length_is_set_by_powers(n: Int, count: Int) {
 pub spec fn start_of(written: [u8], count: Int) -> [u8] {
   written[..min(max(count, 0), written.size)]
 }
+
+pub spec fn end_of(written: [u8], count: Int) -> [u8] {
+  written[written.size - min(max(count, 0), written.size)..]
+}

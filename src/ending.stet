@@ -1,6 +1,6 @@
 // Finds an expression's last digits by modular arithmetic.
 import big { Nat, power }
-import ./digits { DigitCount }
+import ./digits { DigitCount, end_of }
 import ./exact
 import ./expression { Expression }
 import ./laws
@@ -51,10 +51,6 @@ fn residue_of_power(base: Expression, exponent: Expression, modulus: Modulus) ->
   cycle = modulus.cycle()
   proof powers_repeat(modulus, cycle, base_residue.value(), exponent.value())
   modulus.raise(base_residue, residue(exponent, cycle).add(cycle.number))
-}
-
-spec fn end_of(written: [u8], count: Int) -> [u8] {
-  written[written.size - min(max(count, 0), written.size)..]
 }
 
 proof fn padded_remainder_is_the_end(n: Int, count: Int) {

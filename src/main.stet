@@ -5,6 +5,7 @@
 import cli
 import io
 import system
+import ./answer
 import ./digits { DigitCount }
 import ./parser
 import ./report
@@ -26,6 +27,24 @@ Options is cli.Cli {
 }
 
 fn main() -> u8 {
+  // All that's printed is the right answer for the expression and the options that were read.
+  claim never uses Stdout except [Console.print, cli.read, cli.report]
+  claim before Console.print(text) {
+    any cli.read<Options>(_, _, _, _, _) returned options {
+      any parser.parse(source) returned expression {
+        source == options.expression and answer.is_right(text, expression, report.Request {
+          first: options.first,
+          last: options.last,
+          full_length: options.full_length,
+          max_exponent_digits: options.max_exponent_digits,
+        })
+      }
+    }
+  }
+
+  // An expression that can be read is always answered.
+  claim after parser.parse(_) returned _ { Console.print called }
+
   options = cli.read<Options>("ends") catch e { return cli.report(e) }
   expression = parser.parse(options.expression) catch e {
     position = options.expression[..e.offset].char_count() + 1

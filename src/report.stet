@@ -1,5 +1,6 @@
 // Words all that can be established about a number.
 import big { Nat }
+import ./answer
 import ./beginning
 import ./digits { DigitCount }
 import ./ending
@@ -19,6 +20,9 @@ pub data Request {
 }
 
 pub fn describe(expression: Expression, request: Request) -> Text {
+  claim answer.is_right(result, expression, request)
+
+  proof digits.length_is_set_by_powers(expression.value(), request.first)
   (length, first) = describe_beginning(expression, request)
   last = gap(expression, request.last) + ending.last_digits(expression, request.last)
   "length: {length}\nfirst:  {first}\nlast:   {last}"
@@ -34,11 +38,15 @@ fn describe_beginning(expression: Expression, request: Request) -> (Text, Text) 
 }
 
 fn too_tall(request: Request) -> Text {
+  claim result == answer.reason(request.max_exponent_digits)
+
   limit = request.max_exponent_digits.with_noun("digit", "digits")
   "unknown, as the tower is too tall (an exponent has more than {limit})"
 }
 
 fn describe_length(length: Nat, in_full: Bool) -> Text {
+  claim result == answer.length_shown(length.value(), in_full)
+
   if is_one(length) { return "1 digit" }
 
   written = length.decimal()
@@ -50,6 +58,9 @@ fn describe_length(length: Nat, in_full: Bool) -> Text {
 
 // Dots stand for the digits that are left out, so there are none beside a whole number.
 fn gap(expression: Expression, shown: DigitCount) -> Str {
+  claim result == answer.dots(decimal(expression.value()), shown)
+
+  proof digits.length_is_set_by_powers(expression.value(), shown)
   number = exact.evaluate(expression, digits.enough_bits(shown)) else return "..."
   if digits.fits(number, shown) { "" } else { "..." }
 }
