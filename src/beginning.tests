@@ -1,4 +1,5 @@
 import ./model { Sample, full_value }
+import ./naturals { subtract }
 import ./parser { parse }
 
 type FewDigits = Int where 1 <= it <= 80
@@ -74,4 +75,44 @@ test "twos and fives that don't pair up are too tall" {
   expect summary("30^9^9^9") == "too tall"
   expect summary("2^9^9^9 * 5^8^8^8") == "too tall"
   expect summary("(2^9^9^9)^9^9^9 * 5^9^9^9") == "too tall"
+}
+
+// `from_logarithm` only ends if more places bring the bounds together, which these two tests try.
+fn width(bounds: Bounds) -> Nat { subtract(bounds.high, bounds.low) }
+
+test "the bounds stay a few units apart, however long the core and however many the places" (
+  powers: [(Nat, Nat); 3],
+  doublings: u8,
+  places: u8,
+) {
+  var core = List<Power>()
+  for (base, exponent) in powers {
+    core.push(Power { base: base.add(nat(1)), exponent: exponent.shl(doublings) })
+  }
+
+  (ln_core, ln10) = logarithms(core, 8 + 8 * Int(places))
+  log10_core = ln_core.div(ln10)
+  expect width(log10_core).bit_length() <= 9
+
+  whole_part = log10_core.whole_part() else return
+  expect width(logarithm.exp(log10_core.minus(whole_part).mul(ln10))).bit_length() <= 15
+}
+
+type Leading = Int where 1 <= it <= 1_000_000
+type Zeros = Int where 1 <= it <= 300
+
+test "the core that's closest to another beginning takes about as many places as it has bits" (
+  leading: Leading,
+  zeros: Zeros,
+) {
+  count = "{leading}".size
+  border = nat(leading).mul(nat(10).pow(zeros))
+  for core in [border.add(nat(1)), subtract(border, nat(1))] {
+    all_digits = core.decimal()
+    if all_digits.size == count { continue }
+
+    powers = [Power { base: core, exponent: nat(1) }]
+    expect agreed_beginning(powers, count, core.bit_length() + 16)
+      == Measured { digits: all_digits.first_bytes(count), length: nat(all_digits.size) }
+  }
 }

@@ -47,3 +47,11 @@ test "exp undoes ln, and loses few places" (n: Nat, more: u8) {
   expect back.surrounds(Bounds.exact(n, 0))
   expect subtract(back.high, back.low).bit_length() < back.places - more
 }
+
+// The terms are counted in floating point, whose error adds up over a long series.
+test "a series with very many terms is still closely bounded" {
+  places = 30_000
+  ln2 = ln_of_ratio(Ratio { numerator: nat(2), denominator: nat(1) }, places)
+  growth = series.sum(GrowthSeries { piece: nat(15), places: 4 }, places)
+  for found in [ln2, growth] { expect subtract(found.high, found.low).compare(nat(2)) <= 0 }
+}
