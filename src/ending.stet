@@ -13,6 +13,7 @@ const small_exponent_bits = 64
 // Returns the last `count` digits, or all of them if the number is shorter than that.
 pub fn last_digits(expression: Expression, count: DigitCount) -> Text {
   claim result == end_of(decimal(expression.value()), count)
+  claim terminates
 
   if exact.evaluate(expression, digits.enough_bits(count)) is some(number) {
     return number.decimal().last_bytes(count)
