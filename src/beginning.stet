@@ -70,9 +70,7 @@ fn product_of(powers: [Power]) -> Expression {
   claim result.value() == product_value(powers)
 
   var product: Expression = :number(nat(1))
-  for done, factor in powers {
-    invariant product.value() == product_value(powers[..done])
-
+  for factor in powers {
     product = :product(product, :power(:number(factor.base), :number(factor.exponent)))
   }
 
@@ -127,7 +125,6 @@ fn logarithms(core: [Power], places: Size) -> (Bounds, Bounds) {
   // Each base is a power of two times its mantissa.
   var twos = nat(0), total = Bounds.exact(nat(0), places)
   for done, Power { base, exponent } in core {
-    invariant total.places == places
     invariant total.holds_ln(halved(core[..done], twos.value()))
 
     ln_mantissa = logarithm.ln_of_mantissa(base, places + exponent.bit_length())

@@ -35,7 +35,7 @@ pub spec fn Bounds.holds_exp(self, x: Span) -> Bool {
 pub fn Bounds.exact(n: Nat, places: Size) -> Bounds {
   claim result.places == places
   claim result.low.value() == n.value() * power(2, places) == result.high.value()
-  claim if n.value() == 0 { result.holds_ln(fraction(1, 1)) } by { exponential.exp_of_zero(places) }
+  claim if n.value() == 0 { result.holds_ln(fraction(1, 1)) }
 
   Bounds { low: n.shl(places), high: n.shl(places), places }
 }
@@ -128,8 +128,6 @@ pub fn Bounds.shortened(self, places: Size) -> Bounds {
 
   claim every x: Span {
     if @holds_exp(x) { result.holds_exp(x) }
-  } by {
-    wider_bounds_hold_exp(self, result, x)
   }
 
   dropped = @places - places

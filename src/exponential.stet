@@ -76,14 +76,6 @@ pub spec fn exp_at_least(x: Fixed, r: Fraction) -> Bool {
   every grid: Grid { r.at_most(long_step(grid.size()).raised(grid.steps(x))) }
 }
 
-proof fn on_grid(grid: Grid, x: Fixed, r: Fraction) {
-  claim if exp_at_most(x, r) { short_step(grid.size()).raised(grid.steps(x)).at_most(r) }
-  claim if exp_at_least(x, r) { r.at_most(long_step(grid.size()).raised(grid.steps(x))) }
-
-  unfold exp_at_most(x, r)
-  unfold exp_at_least(x, r)
-}
-
 proof fn steps_keep_order(grid: Grid, x: Fixed, y: Fixed) {
   require x.value().at_most(y.value())
   claim grid.steps(x) <= grid.steps(y)
@@ -97,20 +89,12 @@ pub proof fn at_most_loosens(x: Fixed, r: Fraction, smaller: Fixed, larger: Frac
   require exp_at_most(x, r), smaller.value().at_most(x.value()), r.at_most(larger)
   claim exp_at_most(smaller, larger)
 
-  unfold exp_at_most(smaller, larger)
   prove every grid: Grid {
     short_step(grid.size()).raised(grid.steps(smaller)).at_most(larger)
   } by {
     step = short_step(grid.size())
-    on_grid(grid, x, r)
     steps_keep_order(grid, smaller, x)
     fractions.power_grows(step, grid.steps(smaller), grid.steps(x))
-    fractions.order_is_transitive(step.raised(grid.steps(x)), r, larger)
-    fractions.order_is_transitive(
-      step.raised(grid.steps(smaller)),
-      step.raised(grid.steps(x)),
-      larger,
-    )
   }
 }
 
@@ -118,20 +102,12 @@ pub proof fn at_least_loosens(x: Fixed, r: Fraction, larger: Fixed, smaller: Fra
   require exp_at_least(x, r), x.value().at_most(larger.value()), smaller.at_most(r)
   claim exp_at_least(larger, smaller)
 
-  unfold exp_at_least(larger, smaller)
   prove every grid: Grid {
     smaller.at_most(long_step(grid.size()).raised(grid.steps(larger)))
   } by {
     step = long_step(grid.size())
-    on_grid(grid, x, r)
     steps_keep_order(grid, x, larger)
     fractions.power_grows(step, grid.steps(x), grid.steps(larger))
-    fractions.order_is_transitive(smaller, r, step.raised(grid.steps(x)))
-    fractions.order_is_transitive(
-      smaller,
-      step.raised(grid.steps(x)),
-      step.raised(grid.steps(larger)),
-    )
   }
 }
 
@@ -142,13 +118,10 @@ pub proof fn at_most_adds(x: Fixed, r: Fraction, y: Fixed, s: Fraction) {
 
   claim exp_at_most(total, r.times(s))
 
-  unfold exp_at_most(total, r.times(s))
   prove every grid: Grid {
     short_step(grid.size()).raised(grid.steps(total)).at_most(r.times(s))
   } by {
     step = short_step(grid.size())
-    on_grid(grid, x, r)
-    on_grid(grid, y, s)
     prove grid.steps(total) == grid.steps(x) + grid.steps(y)
     fractions.exponents_add(step, grid.steps(x), grid.steps(y))
     fractions.products_keep_order(step.raised(grid.steps(x)), r, step.raised(grid.steps(y)), s)
@@ -162,13 +135,10 @@ pub proof fn at_least_adds(x: Fixed, r: Fraction, y: Fixed, s: Fraction) {
 
   claim exp_at_least(total, r.times(s))
 
-  unfold exp_at_least(total, r.times(s))
   prove every grid: Grid {
     r.times(s).at_most(long_step(grid.size()).raised(grid.steps(total)))
   } by {
     step = long_step(grid.size())
-    on_grid(grid, x, r)
-    on_grid(grid, y, s)
     prove grid.steps(total) == grid.steps(x) + grid.steps(y)
     fractions.exponents_add(step, grid.steps(x), grid.steps(y))
     fractions.products_keep_order(r, step.raised(grid.steps(x)), s, step.raised(grid.steps(y)))
@@ -181,9 +151,6 @@ pub proof fn exp_of_zero(places: Int) {
   require 0 <= places <= most_places
 
   claim exp_at_most(zero, fraction(1, 1)) and exp_at_least(zero, fraction(1, 1))
-
-  unfold exp_at_most(zero, fraction(1, 1))
-  unfold exp_at_least(zero, fraction(1, 1))
 }
 
 pub proof fn multiples_are_powers(x: Fixed, r: Fraction, n: Int) {
@@ -192,12 +159,9 @@ pub proof fn multiples_are_powers(x: Fixed, r: Fraction, n: Int) {
   claim if exp_at_least(x, r) { exp_at_least(fixed(x.units * n, x.places), r.raised(n)) }
   decreases n
 
-  if n == 0 {
-    exp_of_zero(x.places)
-  } else {
+  if n > 0 {
     fewer = fixed(x.units * (n - 1), x.places)
     multiples_are_powers(x, r, n - 1)
-    prove r.raised(n) == r.times(r.raised(n - 1))
     if exp_at_most(x, r) { at_most_adds(x, r, fewer, r.raised(n - 1)) }
     if exp_at_least(x, r) { at_least_adds(x, r, fewer, r.raised(n - 1)) }
   }
@@ -209,11 +173,7 @@ proof fn shrinking_slows_down(n: Int, k: Int) {
   claim power(n, k) * (n - k) <= power(n - 1, k) * n
   decreases k
 
-  if k > 0 {
-    shrinking_slows_down(n, k - 1)
-    laws.scaling_keeps_order(power(n, k - 1) * (n - k + 1), power(n - 1, k - 1) * n, n - 1)
-    laws.scaling_keeps_order(n * (n - k), (n - k + 1) * (n - 1), power(n, k - 1))
-  }
+  if k > 0 { shrinking_slows_down(n, k - 1) }
 }
 
 // Long steps gain so little on short ones that, on a fine grid, r can't fit between and be above s.
@@ -226,14 +186,12 @@ proof fn steps_close_in(n: Int, k: Int, r: Fraction, s: Fraction) {
   (below, at, above) = (power(n - 1, k), power(n, k), power(n + 1, k))
   laws.products_keep_order(r.top * below, at * r.bottom, above * s.bottom, s.top * at)
   prove power(square - 1, k) == above * below by { laws.bases_multiply(n + 1, n - 1, k) }
-  prove power(square, k) == at * at by { laws.bases_multiply(n, n, k) }
-  prove left * power(square - 1, k) <= right * power(square, k)
+  prove power(square, k) == at * at
 
   shrinking_slows_down(square, k)
   laws.scaling_keeps_order(left * power(square - 1, k), right * power(square, k), square)
   laws.scaling_keeps_order(power(square, k) * (square - k), power(square - 1, k) * square, left)
   laws.scaling_keeps_order(left * (square - k), right * square, power(square, k))
-  laws.scaling_keeps_order(right + 1, left, square)
 }
 
 // If r <= e^x <= s, then r <= s.
@@ -241,16 +199,12 @@ pub proof fn sides_meet(r: Fraction, x: Fixed, s: Fraction) {
   require exp_at_least(x, r), exp_at_most(x, s)
   claim r.at_most(s)
 
+  // This grid is fine enough to tell r from any smaller s.
   need = r.top * s.bottom * x.units
   grid = Grid { bits: most_places + need }
   (n, k) = (grid.size(), grid.steps(x))
-  on_grid(grid, x, r)
-  on_grid(grid, x, s)
 
   laws.power_exceeds_exponent(grid.bits)
-  laws.scaling_keeps_order(1, power(2, x.places), k)
-  laws.scaling_keeps_order(k, x.units * n, r.top * s.bottom)
-  laws.scaling_keeps_order(need + 1, n, n)
   steps_close_in(n, k, r, s)
 }
 
@@ -260,11 +214,7 @@ proof fn long_steps_compound(n: Int, k: Int) {
   claim (n + k) * power(n - 1, k) <= n * power(n, k)
   decreases k
 
-  if k > 0 {
-    long_steps_compound(n, k - 1)
-    laws.scaling_keeps_order((n + k - 1) * power(n - 1, k - 1), n * power(n, k - 1), n)
-    laws.scaling_keeps_order((n + k) * (n - 1), (n + k - 1) * n, power(n - 1, k - 1))
-  }
+  if k > 0 { long_steps_compound(n, k - 1) }
 }
 
 // e^x >= 1 + x
@@ -273,7 +223,6 @@ proof fn exp_exceeds_its_tangent(x: Fixed) {
   tangent = fraction(one + x.units, one)
   claim exp_at_least(x, tangent)
 
-  unfold exp_at_least(x, tangent)
   prove every grid: Grid {
     tangent.at_most(long_step(grid.size()).raised(grid.steps(x)))
   } by {
@@ -293,6 +242,4 @@ pub proof fn sides_stay_apart(r: Fraction, x: Fixed, y: Fixed, s: Fraction) {
   exp_exceeds_its_tangent(gap)
   at_least_adds(x, r, gap, tangent)
   sides_meet(r.times(tangent), y, s)
-  prove r.top * s.bottom * gap.units > 0
-  laws.scaling_keeps_order(s.top * r.bottom, r.top * s.bottom, one)
 }

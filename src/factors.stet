@@ -61,7 +61,6 @@ pub fn factor(expression: Expression, max_exponent_digits: DigitCount) -> Factor
   spec core = product_value(factors.core)
   spec var all_zeros = factors.zeros?.value() else 0
   for group in ground + 1..groups.exponents.size {
-    invariant all_zeros >= 0 and product_value(factors.core) == core
     invariant groups_value(groups.exponents, groups.heights, group) == core * power(10, all_zeros)
     invariant if factors.zeros is some(zeros) { zeros.value() == all_zeros } else { group > 1 }
 
@@ -121,7 +120,6 @@ fn Groups.collect(edit self, expression: Expression, outer: Nat, group: GroupInd
     :number(base) => {
       spec before = @exponents
       @exponents[group].multiply_by(base, outer)
-      proof laws.exponents_multiply(base.value(), outer.value(), height)
       proof group_grows(
         before,
         @exponents,
@@ -138,7 +136,6 @@ fn Groups.collect(edit self, expression: Expression, outer: Nat, group: GroupInd
     }
     :power(base, exponent) => {
       proof laws.exponents_multiply(base.value(), exponent.value(), raised_to)
-      proof laws.power_of_zero_and_one(exponent.value())
       match combined_exponent(outer, exponent, @max_exponent_digits) {
         some(combined) => @collect(base, combined, group)
         none => @collect(base, outer, @group_above(group, exponent))

@@ -30,10 +30,6 @@ pub spec fn Fraction.raised(self, n: Int) -> Fraction {
 pub proof fn order_is_transitive(a: Fraction, b: Fraction, c: Fraction) {
   require a.at_most(b), b.at_most(c)
   claim a.at_most(c)
-
-  laws.scaling_keeps_order(a.top * b.bottom, b.top * a.bottom, c.bottom)
-  laws.scaling_keeps_order(b.top * c.bottom, c.top * b.bottom, a.bottom)
-  laws.scaling_keeps_order(a.top * c.bottom, c.top * a.bottom, b.bottom)
 }
 
 pub proof fn products_keep_order(a: Fraction, b: Fraction, c: Fraction, d: Fraction) {

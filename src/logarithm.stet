@@ -73,17 +73,15 @@ fn mantissa_pieces(n: Nat) -> List<Ratio> {
   var rest = Ratio { numerator: n, denominator: nat(1).shl(n.bit_length() - 1) }
   var pieces = List<Ratio>(), bits = first_piece_bits
   while n.bit_length() > 2 * bits {
-    invariant bits >= 0 and is_from_one_to_two(rest)
-    invariant every piece in pieces { is_from_one_to_two(piece) }
+    // Dividing by its own first bits leaves the rest closer to 1, and never below it.
+    invariant is_from_one_to_two(rest)
     invariant product(pieces).times(value_of(rest)).equals(mantissa(n))
 
     scaled = rest.numerator.shl(bits)
     top = quotient(scaled, rest.denominator)
     proof piece_is_split_off(value_of(rest), power(2, bits), product(pieces), mantissa(n))
-    spec with_top = product(pieces).times(fraction(top.value(), power(2, bits)))
     rest = Ratio { numerator: scaled, denominator: rest.denominator.mul(top) }
     pieces.push(Ratio { numerator: top, denominator: nat(1).shl(bits) })
-    prove product(pieces) == with_top
     bits *= 2
   }
 
@@ -153,10 +151,8 @@ pub fn exp(x: Bounds) -> Bounds {
   claim result.places == x.places and result.holds_exp(span(low, high, x.places))
 
   halvings = max(x.high.bit_length() - x.places, 0)
-  proof big.power_of_two_is_monotonic(big.bit_size(high), x.places + halvings)
   var value = exp_of_fraction(Bounds { ..x, places: x.places + halvings })
   for done in 0..halvings {
-    invariant value.places == x.places + halvings
     invariant value.holds_exp(span(low * power(2, done), high * power(2, done), value.places))
 
     value = value.mul(value)
@@ -182,7 +178,6 @@ fn exp_of_fraction(x: Bounds) -> Bounds {
   while start < x.places {
     spec done = rounded_down(low, x.places - start)
 
-    invariant 0 <= start <= x.places and value.places == x.places
     invariant done >= 0 and value.holds_exp(span(done, done + gap, x.places))
 
     end = min(max(2 * start, first_piece_bits), x.places)

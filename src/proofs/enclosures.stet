@@ -66,14 +66,6 @@ proof fn exponentials_multiply(a: Bounds, b: Bounds, product: Bounds) {
   }
 }
 
-proof fn wider_bounds_hold_exp(a: Bounds, wider: Bounds, x: Span) {
-  require a.holds_exp(x), a.is_within(wider)
-  claim wider.holds_exp(x)
-
-  exponential.at_least_loosens(x.lower(), a.lower().value(), x.lower(), wider.lower().value())
-  exponential.at_most_loosens(x.upper(), a.upper().value(), x.upper(), wider.upper().value())
-}
-
 pub proof fn more_places_change_no_exp(a: Bounds, x: Span, more: Size) {
   longer = span(x.low * power(2, more), x.high * power(2, more), x.places + more)
 

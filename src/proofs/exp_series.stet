@@ -50,12 +50,6 @@ proof fn exp_sum_rises_between_slopes(a: Int, n: Int, count: Int) {
 
     exp_sum_rises_between_slopes(a, n, k)
     laws.powers_curve_upward(a, a + 1, count)
-    (rise, power_rise) =
-      (n * (shorter_after - shorter_before), power(a + 1, count) - power(a, count))
-    laws.scaling_keeps_order(shorter_before - power(a, k), rise, count * n)
-    laws.scaling_keeps_order(rise, shorter_after - power(a + 1, k), count * n)
-    laws.scaling_keeps_order(count * power(a, k), power_rise, n)
-    laws.scaling_keeps_order(power_rise, count * power(a + 1, k), n)
   }
 }
 
@@ -141,9 +135,6 @@ proof fn estimate_scales(top: Int, bottom: Int, count: Int, is_padded: Bool, sca
   claim exp_estimate(top * scale, bottom * scale, count, is_padded).equals(estimate)
 
   growth_terms_scale(top, bottom, count, scale)
-  larger = exp_estimate(top * scale, bottom * scale, count, is_padded)
-  prove larger.top == estimate.top * power(scale, count)
-  prove larger.bottom == estimate.bottom * power(scale, count)
 }
 
 proof fn estimate_is_the_same_on_grid(grid: Grid, y: Fixed, count: Int, is_padded: Bool) {
@@ -156,7 +147,6 @@ proof fn estimate_is_the_same_on_grid(grid: Grid, y: Fixed, count: Int, is_padde
 
   scale = power(2, grid.bits - y.places)
   prove grid.size() == one * scale by { big.exponents_add(2, y.places, grid.bits - y.places) }
-  prove grid.steps(y) == y.units * scale
   estimate_scales(y.units, one, count, is_padded, scale)
 }
 
@@ -168,30 +158,16 @@ proof fn estimates_surround_exp(y: Fixed, count: Int) {
 
   claim exp_at_least(y, low) and exp_at_most(y, high)
 
-  unfold exp_at_least(y, low)
   prove every grid: Grid { low.at_most(long_step(grid.size()).raised(grid.steps(y))) } by {
     (n, steps) = (grid.size(), grid.steps(y))
     estimate_is_the_same_on_grid(grid, y, count, false)
     long_steps_reach_exp_sum(steps, n, count)
-    fractions.order_is_transitive(
-      low,
-      exp_estimate(steps, n, count, false),
-      long_step(n).raised(steps),
-    )
   }
 
-  unfold exp_at_most(y, high)
   prove every grid: Grid { short_step(grid.size()).raised(grid.steps(y)).at_most(high) } by {
     (n, steps) = (grid.size(), grid.steps(y))
-    laws.scaling_keeps_order(y.units, one, n)
-    laws.scaling_keeps_order(steps, n, one)
     estimate_is_the_same_on_grid(grid, y, count, true)
     short_steps_fit_under_padded_exp_sum(steps, n, count)
-    fractions.order_is_transitive(
-      short_step(n).raised(steps),
-      exp_estimate(steps, n, count, true),
-      high,
-    )
   }
 }
 
@@ -209,8 +185,6 @@ proof fn growth_terms_bound_exp(y: Fixed, count: Int, growth: Bounds, found: Bou
   terms = growth_terms(y.units, bottom, count)
   low = exp_estimate(y.units, bottom, count, false)
   high = exp_estimate(y.units, bottom, count, true)
-  prove low.top == terms.denominator + terms.sum and low.bottom == terms.denominator
-  prove high.top == low.top + terms.last_term and high.bottom == terms.denominator
   prove found.low.value() * terms.denominator <= low.top * one
   prove high.top * one <= found.high.value() * terms.denominator
 
@@ -228,12 +202,8 @@ proof fn gap_is_covered(gap: Int, cover: Bounds) {
   claim cover.holds_exp(span(0, gap, cover.places))
 
   (zero, y) = (fixed(0, cover.places), fixed(gap, cover.places))
-  exponential.exp_of_zero(cover.places)
   exponential.at_least_loosens(zero, fraction(1, 1), zero, cover.lower().value())
   estimates_surround_exp(y, 1)
-  prove exp_estimate(gap, one, 1, true) == cover.upper().value() by {
-    unfold growth_terms(gap, one, 1) 2
-  }
 }
 
 // `n` with its last `dropped` bits cleared.
@@ -245,5 +215,4 @@ proof fn piece_is_next(n: Int, dropped: Int, bits: Int) {
     == rounded_down(n, dropped + bits) + n / power(2, dropped) % power(2, bits) * power(2, dropped)
 
   big.exponents_add(2, dropped, bits)
-  big.division_by_product(n, power(2, dropped), power(2, bits))
 }

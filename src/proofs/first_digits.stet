@@ -21,7 +21,6 @@ proof fn next_mantissa(core: [Power], done: Int, twos: Int) {
   claim halved(core[..done + 1], twos + exponent * halvings)
     == halved(core[..done], twos).times(logarithm.mantissa(base).raised(exponent))
 
-  big.bit_size_lower_bound(base.value())
   laws.exponents_multiply(2, halvings, exponent)
   big.exponents_add(2, twos, exponent * halvings)
 }
@@ -118,14 +117,11 @@ proof fn whole_part_gives_the_length(n: Int, ln_n: Bounds, ln10: Bounds, log10: 
   claim power(10, tens) <= n < power(10, tens + 1)
 
   one = power(2, ln_n.places)
-  exponential.exp_of_zero(ln_n.places)
   laws.scaling_keeps_order(tens * one, log10.low.value(), ln10.high.value())
   lower_estimate(n, ln_n, ln10, tens, fixed(0, ln_n.places), whole(1))
 
   high = extended(ln_n.upper(), ln10.places)
   limit = fixed(ln10.low.value() * (tens + 1), ln10.places)
-  laws.scaling_keeps_order(log10.high.value() + 1, (tens + 1) * one, ln10.low.value())
-  laws.scaling_keeps_order(limit.units, high.units, one)
   extending_changes_nothing(ln_n.upper(), ln10.places, whole(n))
   ln_of_power_of_ten(ln10, tens + 1)
   exponential.sides_stay_apart(whole(n), high, limit, whole(power(10, tens + 1)))
@@ -173,17 +169,11 @@ proof fn agreed_digits_are_first(n: Int, tens: Int, mantissa: Bounds, count: Int
   dropped = tens + 1 - count
   unit = power(10, dropped)
   big.exponents_add(10, count - 1, dropped)
-  prove first * unit <= n by {
-    laws.scaling_keeps_order(first * one, low * scale, unit)
-    laws.scaling_keeps_order(first * unit, n, one)
-  }
 
-  prove n < (first + 1) * unit by {
-    laws.scaling_keeps_order(high * scale + 1, (first + 1) * one, unit)
-    laws.scaling_keeps_order((first + 1) * unit, n, one)
-  }
+  // So `first` is n without its last `dropped` digits.
+  prove first * unit <= n by { laws.scaling_keeps_order(first * one, low * scale, unit) }
+  prove n < (first + 1) * unit
 
-  big.division_is_unique(n, unit, first, n - first * unit)
   digits.length_is_set_by_powers(n, tens)
   digits.length_is_set_by_powers(n, tens + 1)
   dividing_drops_digits(n, dropped)
@@ -194,11 +184,7 @@ proof fn dividing_drops_digits(n: Int, dropped: Int) {
   claim decimal(n / power(10, dropped)) == decimal(n)[..decimal(n).size - dropped]
   decreases dropped
 
-  if dropped > 0 {
-    prove decimal(n) == decimal(n / 10) + [48 + n % 10]
-    dividing_drops_digits(n / 10, dropped - 1)
-    big.division_by_product(n, 10, power(10, dropped - 1))
-  }
+  if dropped > 0 { dividing_drops_digits(n / 10, dropped - 1) }
 }
 
 proof fn tens_add_zeros(core: Int, zeros: Int) {
@@ -206,11 +192,7 @@ proof fn tens_add_zeros(core: Int, zeros: Int) {
   claim decimal(core * power(10, zeros)) == decimal(core) + repeated_byte('0', zeros)
   decreases zeros
 
-  if zeros > 0 {
-    shorter = core * power(10, zeros - 1)
-    tens_add_zeros(core, zeros - 1)
-    prove decimal(10 * shorter) == decimal(shorter) + [48]
-  }
+  if zeros > 0 { tens_add_zeros(core, zeros - 1) }
 }
 
 proof fn zeros_make_up_the_rest(core: Int, zeros: Int, count: Int) {

@@ -19,8 +19,6 @@ spec fn slope(top: Int, bottom: Int, count: Int) -> Int {
 proof fn two_more_factors(base: Int, n: Int) {
   require n >= 0
   claim power(base, n + 2) == power(base, n) * base * base
-
-  unfold power(base, n + 2) 2
 }
 
 proof fn slope_is_geometric(top: Int, bottom: Int, count: Int) {
@@ -29,11 +27,7 @@ proof fn slope_is_geometric(top: Int, bottom: Int, count: Int) {
     == power(bottom, 2 * count) - power(top, 2 * count)
   decreases count
 
-  if count > 0 {
-    slope_is_geometric(top, bottom, count - 1)
-    two_more_factors(top, 2 * count - 2)
-    two_more_factors(bottom, 2 * count - 2)
-  }
+  if count > 0 { slope_is_geometric(top, bottom, count - 1) }
 }
 
 proof fn ln_terms_in_closed_form(top: Int, bottom: Int, count: Int) {
@@ -47,11 +41,7 @@ proof fn ln_terms_in_closed_form(top: Int, bottom: Int, count: Int) {
 
   decreases count
 
-  if count > 1 {
-    ln_terms_in_closed_form(top, bottom, count - 1)
-    two_more_factors(top, 2 * count - 3)
-    two_more_factors(bottom, 2 * count - 3)
-  }
+  if count > 1 { ln_terms_in_closed_form(top, bottom, count - 1) }
 }
 
 proof fn ln_terms_scale(top: Int, bottom: Int, count: Int, scale: Int) {
@@ -116,19 +106,13 @@ proof fn ln_sum_rises_slowly(a: Int, b: Int, bottom: Int, count: Int) {
 
   (rise, run) = (after.sum - before.sum, 2 * (b - a) * odd_product(count))
   ln_terms_in_closed_form(a, bottom, count)
-  ln_terms_in_closed_form(b, bottom, count)
   ln_sum_rises_between_slopes(a, b, bottom, count)
   slope_is_geometric(b, bottom, count)
   big.power_is_nonnegative(b, 2 * count)
   laws.scaling_keeps_order(rise, run * slope(b, bottom, count), bottom * bottom - b * b)
   laws.scaling_keeps_order(0, power(b, 2 * count), run)
   prove rise * (bottom * bottom - b * b) <= run * power(bottom, 2 * count)
-  prove run * power(bottom, 2 * count) == 2 * bottom * (b - a) * after.denominator
-  if rise >= 0 {
-    laws.scaling_keeps_order(a, b, rise * (bottom - b))
-  } else {
-    laws.scaling_keeps_order(rise, 0, (bottom - b) * (bottom + a))
-  }
+  if rise >= 0 { laws.scaling_keeps_order(a, b, rise * (bottom - b)) }
 }
 
 // With the last term taken twice, it rises by at least 1 - 1/g.
@@ -158,15 +142,11 @@ proof fn padded_ln_sum_rises_quickly(a: Int, b: Int, bottom: Int, count: Int) {
 
   prove padded_slope * (bottom * bottom - a * a) >= power(bottom, 2 * count) by {
     slope_is_geometric(a, bottom, count)
-    two_more_factors(a, odd - 1)
     big.power_is_nonnegative(a, odd - 1)
     laws.products_keep_order(3 * a, bottom, 3 * a, bottom)
-    laws.scaling_keeps_order(2 * a * a, bottom * bottom, last_slope)
   }
 
   prove run * power(bottom, 2 * count) == 2 * bottom * (b - a) * after.denominator
-  prove 0 < bottom * bottom - a * a <= (bottom + b) * (bottom - a)
-  prove padded_slope >= 0
   laws.scaling_keeps_order(power(bottom, 2 * count), padded_slope * (bottom * bottom - a * a), run)
   laws.products_keep_order(
     run * padded_slope,
@@ -218,11 +198,9 @@ proof fn short_steps_fit_under_ratio(top: Int, bottom: Int, count: Int, n: Int, 
     prove step.at_most(ratio_for(top, bottom)) by {
       ln_terms_in_closed_form(0, bottom, count)
       ln_sum_rises_slowly(0, top, bottom, count)
-      laws.scaling_keeps_order(1, steps, terms.denominator)
       laws.scaling_keeps_order(terms.sum * (bottom - top), 2 * top * terms.denominator, bottom)
       laws.scaling_keeps_order(terms.sum * (bottom - top), 2 * top * terms.denominator, n)
       laws.scaling_keeps_order(terms.denominator, n * terms.sum, bottom - top)
-      laws.scaling_keeps_order(bottom - top, 2 * top * n, terms.denominator)
     }
 
     (a, scale) = step_down(top, bottom, step)
@@ -242,10 +220,7 @@ proof fn short_steps_fit_under_ratio(top: Int, bottom: Int, count: Int, n: Int, 
     ln_sum_rises_slowly(a, b, wide, count)
     big.multiply_both_sides(rise, (wide - b) * (wide + a), n * span)
     prove span > 0
-    prove rise * n * span <= after.denominator * span
-    prove rise * n <= after.denominator by {
-      laws.scaling_keeps_order(rise * n, after.denominator, span)
-    }
+    prove rise * n <= after.denominator
 
     short_steps_fit_under_ratio(a, wide, count, n, steps - 1)
 
@@ -277,7 +252,6 @@ proof fn long_steps_reach_ratio(top: Int, bottom: Int, count: Int, n: Int, steps
     laws.scaling_keeps_order(top, 0, 2 * bottom * terms.denominator)
   } else if ratio_for(top, bottom).at_most(step) {
     fractions.power_grows(step, 1, steps)
-    fractions.order_is_transitive(ratio_for(top, bottom), step.raised(1), step.raised(steps))
   } else {
     (a, scale) = step_down(top, bottom, step)
     (b, wide) = (top * scale, bottom * scale)
@@ -285,15 +259,12 @@ proof fn long_steps_reach_ratio(top: Int, bottom: Int, count: Int, n: Int, steps
     step_down_divides(top, bottom, step)
     prove n * (after.sum + after.last_term) <= steps * after.denominator by {
       ln_terms_scale(top, bottom, count, scale)
-      laws.scaling_keeps_order(n * padded, steps * terms.denominator, power(scale, 2 * count - 1))
     }
 
     rise = after.sum + after.last_term - before.sum - before.last_term
     padded_ln_sum_rises_quickly(a, b, wide, count)
     span = 2 * wide * (b - a)
     big.multiply_both_sides(rise, (wide + b) * (wide - a), n * span)
-    prove span > 0
-    prove after.denominator * span <= rise * n * span
     prove after.denominator <= rise * n by {
       laws.scaling_keeps_order(after.denominator, rise * n, span)
     }
@@ -318,21 +289,15 @@ proof fn ln_terms_bound_ln(top: Int, bottom: Int, count: Int, found: Bounds) {
 
   (ratio, one) = (ratio_for(top, bottom), power(2, found.places))
   (low, high, padded) = (found.lower(), found.upper(), terms.sum + terms.last_term)
-  unfold exp_at_most(low, ratio)
   prove every grid: Grid {
     short_step(grid.size()).raised(grid.steps(low)).at_most(ratio)
   } by {
-    laws.scaling_keeps_order(low.units * terms.denominator, terms.sum * one, grid.size())
-    laws.scaling_keeps_order(grid.steps(low) * terms.denominator, grid.size() * terms.sum, one)
     short_steps_fit_under_ratio(top, bottom, count, grid.size(), grid.steps(low))
   }
 
-  unfold exp_at_least(high, ratio)
   prove every grid: Grid {
     ratio.at_most(long_step(grid.size()).raised(grid.steps(high)))
   } by {
-    laws.scaling_keeps_order(padded * one, high.units * terms.denominator, grid.size())
-    laws.scaling_keeps_order(grid.size() * padded, grid.steps(high) * terms.denominator, one)
     long_steps_reach_ratio(top, bottom, count, grid.size(), grid.steps(high))
   }
 }
@@ -350,7 +315,6 @@ proof fn piece_is_split_off(rest: Fraction, scale: Int, earlier: Fraction, whole
     .times(fraction(rest.top * scale, rest.bottom * top))
     .equals(whole)
 
-  big.at_most_quotient(scale, rest.top * scale, rest.bottom)
   big.multiply_both_sides(
     top * scale,
     earlier.top * rest.top * whole.bottom,

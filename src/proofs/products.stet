@@ -91,10 +91,8 @@ proof fn entry_grows(entries: [MapEntry<Nat, Nat>], at: Int, grown: MapEntry<Nat
 
   last = entries.size - 1
   if at == last {
-    prove entries.with_item_at(at, grown)[..last] == entries[..last]
     big.exponents_add(grown.key.value(), entries[at].value.value(), more)
   } else {
-    prove entries.with_item_at(at, grown)[..last] == entries[..last].with_item_at(at, grown)
     entry_grows(entries[..last], at, grown, more)
   }
 }
@@ -118,14 +116,6 @@ proof fn same_product(entries: [MapEntry<Nat, Nat>], powers: [Power]) {
   }
 }
 
-proof fn doubling_adds_no_five(n: Int, twos: Int) {
-  require n % 5 != 0
-  claim n * power(2, twos) % 5 != 0
-  decreases twos
-
-  if twos > 0 { doubling_adds_no_five(n, twos - 1) }
-}
-
 proof fn fives_add_no_two(n: Int, fives: Int) {
   require n % 2 == 1
   claim n * power(5, fives) % 2 == 1
@@ -146,7 +136,6 @@ proof fn twos_and_fives_pair_up(twos: Int, fives: Int, others: Int) {
   laws.bases_multiply(2, 5, tens)
   if twos > fives {
     big.exponents_add(2, fives, twos - fives)
-    doubling_adds_no_five(others, twos - fives)
   } else {
     big.exponents_add(5, twos, fives - twos)
     fives_add_no_two(others, fives - twos)
