@@ -45,18 +45,34 @@ base with so long an exponent adds a few more. A million first digits of `7^10^1
 and a million last digits 3. The last 3,000 digits of a tower with 3,000 floors take 10.
 
 ## What's proved, and what's tested
-Proved, given that the library's big numbers are right:
-- The last digits that are worked out for an expression are exactly the end of the full number as
-  it's written in decimal. That holds for any height and any bases, and covers leading zeros and
-  numbers that are shorter than what was asked for.
-- Where a number or an exponent is small enough to be worked out in full, its value is exact.
-- Multiplying, dividing or shortening a pair of bounds never rounds the lower one up or the upper
-  one down, and a whole part is only given when both bounds have it.
+Proved, for any expression and options, given that the library's big numbers and text are right:
+- **Any answer that's printed is that of the full number,** as it's written in decimal.
+  src/answer.stet gives the exact text, and the claim on `main` ties it to what was asked.
+  - The last digits hold for any height and any bases, with their leading zeros.
+  - The first digits and the length hold too, whether they come from writing the number out or from
+    logarithms. That covers the series, the rounding of bounds and setting the tens aside.
+  - Dots stand just where digits are left out, and a shortened length has the right two ends and
+    the right count.
+- The first digits or the length are only called unknown if an exponent, or a product of nested
+  ones, really is over the limit, and the number is longer than the first digits asked for. The
+  last digits are given even then.
+- The search for last digits never goes on forever.
 
-Only tested:
-- The first digits and the length as a whole: the series, the logarithms, setting the tens aside,
-  and deciding that a tower is too tall. They're compared with full numbers, with known values
-  and with Python's logarithms, and tried with too few places and right beside powers of ten.
-- Reading the expression and the options, and wording the answer.
-- That it finishes without a crash, which is tried on expressions of up to 128 KiB. Asking for more
-  digits than fit in memory ends it with an error.
+The proofs start from the expression and the options as they were read, and are about the answers
+that do get printed. So these are only tested:
+- **Reading the expression and the options,** and wording a refusal. Every text of up to 8
+  characters, made of numbers, operators, brackets, spaces and `-`, is compared with a second
+  reader, as far as its first mistake.
+- **That the search for first digits ends.** It's proved to use logarithms only for a number that's
+  longer than the digits asked for and doesn't end in 0. That more places then bring the bounds
+  together is tested, right beside the points where a digit changes too.
+- **Which towers over the limit are answered anyway,** such as `3 * 10^10^10^10` and
+  `1^9^9^9^9 * 7^100`, and that the rest are given up on. Whole answers are compared with Python's,
+  for bracketed bases, tall towers, and exponents on both sides of the limit.
+- **That it doesn't crash,** which is tried on expressions of up to 128 KiB. Overflow, division by
+  zero and a negative difference are checked as it runs, and would stop it before it printed
+  anything. Asking for more digits than fit in memory ends it with an error.
+
+Stet's claims have no real numbers, so src/exponential.stet compares e^x with fractions through
+powers of 1 + 1/n. That's only a step in the proof, whose result is about whole numbers. The longer
+lemmas are in src/proofs/.

@@ -42,7 +42,7 @@ fn main() -> u8 {
     }
   }
 
-  // An expression that can be read is always answered.
+  // It never exits without an answer to an expression that it could read, unless it crashes.
   claim after parser.parse(_) returned _ { Console.print called }
 
   options = cli.read<Options>("ends") catch e { return cli.report(e) }
