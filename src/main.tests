@@ -50,6 +50,14 @@ test "a tower that's too tall still has its last digits" with scenarios {
   })
 }
 
+test "a number that's shown whole at its end isn't too tall at its beginning" with scenarios {
+  with_tool(() => {
+    expect run_command("2^10 -f 2 --max-exponent-digits 1") == answer("4 digits", "10...", "1024")
+    expect run_command("10^10 -f 2 -l 11 --max-exponent-digits 1")
+      == answer("11 digits", "10...", "10000000000")
+  })
+}
+
 test "a bad expression or option is refused" with scenarios {
   with_tool(() => {
     expect run_command("2+3")
