@@ -4,8 +4,8 @@ import ./expression { Expression }
 import ./factors { is_tall }
 import ./report { Request }
 
-// The last digits are always given, and the rest can only be unknown for a long number with a tall
-// exponent.
+// The last digits are always given. The rest can only be unknown for a number that has a tall
+// exponent, and that neither end shows whole.
 pub spec fn is_right(answer: [u8], expression: Expression, request: Request) -> Bool {
   written = decimal(expression.value())
   length = length_shown(written.size, request.full_length)
@@ -15,7 +15,7 @@ pub spec fn is_right(answer: [u8], expression: Expression, request: Request) -> 
 
   answer == lines(length, first, last)
     or (is_tall(expression, 1, request.max_exponent_digits)
-      and written.size > request.first
+      and written.size > max(request.first, request.last)
       and (answer == lines(too_tall, first, last) or answer == lines("unknown", too_tall, last)))
 }
 
