@@ -18,8 +18,8 @@
 
 ## Other rules
 - A number that's no longer than the digits asked for is shown whole, with no dots.
-- Such a number is answered even if one of its exponents is over the limit. That goes by the count
-  of first digits, and a slightly longer number may be answered too.
+- Such a number is answered even if one of its exponents is over the limit. That goes by the larger
+  of the two counts, and a slightly longer number may be answered too.
 - The limit on an exponent applies to the product of nested ones, as in `(7^a)^b`.
 - A tower of any height is answered in full if a 0 or a 1 brings it down, as in `1^9^9^9^9`.
 - If all that's raised to a too-long exponent makes a power of ten, as in `3 * 10^10^10^10`, the

@@ -54,8 +54,8 @@ Proved, for any expression and options, given that the library's big numbers and
   - Dots stand just where digits are left out, and a shortened length has the right two ends and
     the right count.
 - The first digits or the length are only called unknown if an exponent, or a product of nested
-  ones, really is over the limit, and the number is longer than the first digits asked for. The
-  last digits are given even then.
+  ones, really is over the limit, and the number is too long to be shown whole at either end.
+  The last digits are given even then.
 - The search for last digits never goes on forever.
 
 The proofs start from the expression and the options as they were read, and are about the answers

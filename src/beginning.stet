@@ -20,28 +20,33 @@ const first_spare_places = 64
 // `length` is none if the number ends in too many zeros to count.
 pub data Beginning { digits: Text, length: Nat? }
 
-// Returns none if the tower is too tall, as it has an exponent with too many digits.
+// Returns none if the tower is too tall, as it has an exponent with too many digits. A number of up
+// to `short_digits` digits is simply written out, so it never is.
 pub fn find(
   expression: Expression,
   count: DigitCount,
+  short_digits: DigitCount,
   max_exponent_digits: DigitCount,
 ) -> Beginning? {
   spec number = expression.value()
+  proved require count <= short_digits
   claim if result is some(found) {
     found.digits == start_of(decimal(number), count)
       and if found.length is some(length) { length.value() == decimal(number).size }
   }
 
   // Nothing is unknown unless the tower really is too tall.
-  claim (factors.is_tall(expression, 1, max_exponent_digits) and number >= power(10, count))
+  claim (factors.is_tall(expression, 1, max_exponent_digits) and number >= power(10, short_digits))
     or (result is some(found) and found.length is not none)
 
-  if written_out(expression, count) is some(short) {
+  if written_out(expression, count, short_digits) is some(short) {
     return Beginning { digits: short.digits, length: short.length }
   }
 
+  proof laws.power_grows(10, count, 10, short_digits)
   found = try factors.factor(expression, max_exponent_digits)
-  core = written_out(product_of(found.core), count) else from_logarithm(found.core, count)
+  core =
+    written_out(product_of(found.core), count, short_digits) else from_logarithm(found.core, count)
 
   // The number is longer than `count`, so if its core isn't, then zeros make up the rest.
   proof zeros_make_up_the_rest(product_value(found.core), factors.zeros_at_end(number), count)
@@ -55,14 +60,14 @@ spec fn Measured.is_beginning_of(self, n: Int, count: Int) -> Bool {
   @digits == start_of(decimal(n), count) and @length.value() == decimal(n).size
 }
 
-fn written_out(expression: Expression, count: DigitCount) -> Measured? {
+fn written_out(expression: Expression, count: DigitCount, short_digits: DigitCount) -> Measured? {
   claim if result is some(found) {
     found.is_beginning_of(expression.value(), count)
   } else {
-    expression.value() >= power(10, count)
+    expression.value() >= power(10, short_digits)
   }
 
-  all_digits = (try exact.evaluate(expression, digits.enough_bits(count))).decimal()
+  all_digits = (try exact.evaluate(expression, digits.enough_bits(short_digits))).decimal()
   Measured { digits: all_digits.first_bytes(count), length: nat(all_digits.size) }
 }
 

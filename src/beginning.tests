@@ -7,7 +7,7 @@ type FewDigits = Int where 1 <= it <= 80
 test "the length and first digits are those of the full number" (sample: Sample, count: FewDigits) {
   expression = sample.expression()
   all_digits = (full_value(expression) else return).decimal()
-  expect find(expression, count, 1000)
+  expect find(expression, count, count, 1000)
     == Beginning { digits: all_digits.first_bytes(count), length: nat(all_digits.size) }
 }
 
@@ -29,7 +29,7 @@ test "with too few places, the bounds disagree or are right" (
 }
 
 fn summary(text: Str, count: DigitCount = 20) -> Text {
-  found = find(parse(text), count, 100_000) else return "too tall"
+  found = find(parse(text), count, count, 100_000) else return "too tall"
   "{found.digits} of {found.length?.decimal() else "too many"}"
 }
 

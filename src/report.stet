@@ -22,14 +22,15 @@ pub data Request {
 pub fn describe(expression: Expression, request: Request) -> Text {
   claim answer.is_right(result, expression, request)
 
-  proof digits.length_is_set_by_powers(expression.value(), request.first)
+  proof digits.length_is_set_by_powers(expression.value(), max(request.first, request.last))
   (length, first) = describe_beginning(expression, request)
   last = gap(expression, request.last) + ending.last_digits(expression, request.last)
   "length: {length}\nfirst:  {first}\nlast:   {last}"
 }
 
 fn describe_beginning(expression: Expression, request: Request) -> (Text, Text) {
-  found = beginning.find(expression, request.first, request.max_exponent_digits)
+  short_digits = max(request.first, request.last)
+  found = beginning.find(expression, request.first, short_digits, request.max_exponent_digits)
     else return ("unknown", too_tall(request))
 
   first = found.digits + gap(expression, request.first)

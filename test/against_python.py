@@ -88,10 +88,10 @@ def measure(factors, count):
     return int(log) + 1, str(int(10 ** (log - int(log) + count - 1)))
 
 
-def beginning(expression, count, limit):
+def beginning(expression, count, last_count, limit):
     """Returns the length and the first digits, with None for what NOTES.md says is unknown."""
-    if (value := capped(expression)) < 10**count:
-        return len(str(value)), str(value)
+    if (value := capped(expression)) < 10 ** max(count, last_count):
+        return len(str(value)), str(value)[:count] + ("..." if value >= 10**count else "")
 
     groups = collections.defaultdict(list)
     for base, exponent, too_long in powers(expression, limit):
@@ -106,7 +106,7 @@ def beginning(expression, count, limit):
 
 def check(expression, first_count, last_count, limit=DEFAULT_LIMIT):
     """Returns the kind of answer that was expected and found."""
-    length, first = beginning(expression, first_count, limit)
+    length, first = beginning(expression, first_count, last_count, limit)
     too_tall = f"unknown, as the tower is too tall (an exponent has more than {limit:,} digits)"
     if first is None:
         kind, length, first = "last digits only", "unknown", too_tall
