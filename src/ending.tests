@@ -25,6 +25,11 @@ test "an exponent that's a whole number of cycles isn't taken for zero" {
   expect last_digits(parse("10^10^100"), 10) == "0000000000"
 }
 
+test "many last digits are quick to find when the exponent is just past 64 bits" {
+  found = last_digits(parse("7^10^20"), 200_000)
+  expect found.size == 200_000 and found.ends_with("9490215523955128060000000000000000000001")
+}
+
 test "last digits keep their leading zeros, and a short number gets none" {
   expect last_digits(parse("7^10^12"), 10) == "0000000001"
   expect last_digits(parse("2^10"), 3) == "024"
