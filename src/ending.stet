@@ -44,14 +44,30 @@ fn residue_of_power(base: Expression, exponent: Expression, modulus: Modulus) ->
 
   base_residue = residue(base, modulus)
   proof laws.remainder_raised(base.value(), exponent.value(), modulus.number.value())
-  if exact.evaluate(exponent, small_exponent_bits) is some(small) {
-    return modulus.raise(base_residue, small)
+  modulus.raise(base_residue, shrunk(exponent, modulus))
+}
+
+// Returns an exponent that gives the same powers under the modulus.
+fn shrunk(exponent: Expression, modulus: Modulus) -> Nat {
+  claim every base: Int {
+    if base >= 0 {
+      power(base, result.value()) % modulus.number.value()
+        == power(base, exponent.value()) % modulus.number.value()
+    }
+  } by {
+    if result.value() != exponent.value() {
+      powers_repeat(modulus, modulus.cycle(), base, exponent.value())
+    }
   }
+
+  // A longer exponent takes longer to raise to, so shrinking one must never make it grow.
+  claim result.value() <= exponent.value()
+
+  if exact.evaluate(exponent, small_exponent_bits) is some(small) { return small }
 
   // The exponent is past the lead-in, and adding one cycle keeps its stand-in past it too.
   cycle = modulus.cycle()
-  proof powers_repeat(modulus, cycle, base_residue.value(), exponent.value())
-  modulus.raise(base_residue, residue(exponent, cycle).add(cycle.number))
+  residue(exponent, cycle).add(cycle.number)
 }
 
 proof fn padded_remainder_is_the_end(n: Int, count: Int) {
