@@ -49,14 +49,11 @@ fn residue_of_power(base: Expression, exponent: Expression, modulus: Modulus) ->
 
 // Returns an exponent that gives the same powers under the modulus.
 fn shrunk(exponent: Expression, modulus: Modulus) -> Nat {
-  claim every base: Int {
-    if base >= 0 {
-      power(base, result.value()) % modulus.number.value()
-        == power(base, exponent.value()) % modulus.number.value()
-    }
+  claim every base: Nat {
+    modulus.has_same_power(base.value(), result.value(), exponent.value())
   } by {
     if result.value() != exponent.value() {
-      powers_repeat(modulus, modulus.cycle(), base, exponent.value())
+      powers_repeat(modulus, modulus.cycle(), base.value(), exponent.value())
     }
   }
 
@@ -65,9 +62,10 @@ fn shrunk(exponent: Expression, modulus: Modulus) -> Nat {
 
   if exact.evaluate(exponent, small_exponent_bits) is some(small) { return small }
 
-  // The exponent is past the lead-in, and adding one cycle keeps its stand-in past it too.
+  // The exponent is past the lead-in, so its stand-in has to be too.
   cycle = modulus.cycle()
-  residue(exponent, cycle).add(cycle.number)
+  place = residue(exponent, cycle)
+  if place.compare(nat(modulus.lead_in())) >= 0 { place } else { place.add(cycle.number) }
 }
 
 proof fn padded_remainder_is_the_end(n: Int, count: Int) {

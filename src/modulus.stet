@@ -15,8 +15,11 @@ pub fn Modulus.new(twos: Size, fives: Size) -> Modulus {
   Modulus { twos, fives, number: nat(5).pow(fives).shl(twos) }
 }
 
-// After a lead-in of `max(twos, fives)` steps, the powers of any base repeat with this period. The
-// lead-in is for a base that shares a factor with ten, and is never longer than one cycle.
+// A base that shares a factor with ten can take this many steps to join the cycle.
+pub fn Modulus.lead_in(self) -> Size { max(@twos, @fives) }
+
+// After the lead-in, which is never longer than one cycle, the powers of any base repeat with this
+// period.
 pub fn Modulus.cycle(self) -> Modulus {
   claim result.is_cycle_of(self)
 

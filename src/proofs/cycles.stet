@@ -163,22 +163,31 @@ proof fn cycle_covers_lead_in(twos: Int, fives: Int) {
   claim period(twos, fives) >= max(twos, fives)
 }
 
-// An exponent that's past the lead-in can be swapped for its place in the second cycle.
+// An exponent that's past the lead-in can be swapped for its place in the second cycle, or in the
+// first if that's past the lead-in too.
 pub proof fn powers_repeat(modulus: Modulus, cycle: Modulus, base: Int, exponent: Int) {
-  require cycle.is_cycle_of(modulus), base >= 0, exponent >= max(modulus.twos, modulus.fives)
-  claim power(base, exponent % cycle.number.value() + cycle.number.value()) % modulus.number.value()
-    == power(base, exponent) % modulus.number.value()
+  place = exponent % cycle.number.value()
+  stand_in = if place >= modulus.lead_in() { place } else { place + cycle.number.value() }
+
+  require cycle.is_cycle_of(modulus), base >= 0, exponent >= modulus.lead_in()
+
+  claim modulus.has_same_power(base, stand_in, exponent)
 
   (twos, fives) = (modulus.twos, modulus.fives)
-  length = period(twos, fives)
-  stand_in = exponent % length + length
   cycle_covers_lead_in(twos, fives)
   big.power_is_nonnegative(base, stand_in)
-  if exponent < length {
-    whole_cycles_change_nothing(base, exponent, 1, twos, fives)
-  } else {
-    whole_cycles_change_nothing(base, stand_in, exponent / length - 1, twos, fives)
-  }
+  cycles = exponent / period(twos, fives)
+  whole_cycles_change_nothing(
+    base,
+    stand_in,
+    if stand_in == place { cycles } else { cycles - 1 },
+    twos,
+    fives,
+  )
+}
+
+pub spec fn Modulus.has_same_power(self, base: Int, m: Int, n: Int) -> Bool {
+  power(base, m) % @number.value() == power(base, n) % @number.value()
 }
 
 pub spec fn Modulus.is_cycle_of(self, modulus: Modulus) -> Bool {
