@@ -30,6 +30,10 @@ test "many last digits are quick to find when the exponent is just past 64 bits"
   expect found.size == 200_000 and found.ends_with("9490215523955128060000000000000000000001")
 }
 
+test "a million last digits of a tower of tens are quick to find" {
+  expect last_digits(parse("10^10^10^10"), 1_000_000) == "0".repeat(1_000_000)
+}
+
 test "last digits keep their leading zeros, and a short number gets none" {
   expect last_digits(parse("7^10^12"), 10) == "0000000001"
   expect last_digits(parse("2^10"), 3) == "024"
