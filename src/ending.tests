@@ -34,6 +34,16 @@ test "a million last digits of a tower of tens are quick to find" {
   expect last_digits(parse("10^10^10^10"), 1_000_000) == "0".repeat(1_000_000)
 }
 
+type Floor = Int where 3 <= it <= 1000
+
+// Working out even one floor to this many digits would run the test out of steps.
+test "a tower isn't climbed when its base settles the last digits" (tens: u32, floors: [Floor; 5]) {
+  tower = floors.map(floor => "{floor}").join("^")
+  zeros = "0".repeat(200_000)
+  expect last_digits(parse("{Int(tens) + 1}0^{tower}"), 200_000) == zeros
+  expect last_digits(parse("1^{tower} * 10^10^12"), 200_000) == zeros
+}
+
 test "last digits keep their leading zeros, and a short number gets none" {
   expect last_digits(parse("7^10^12"), 10) == "0000000001"
   expect last_digits(parse("2^10"), 3) == "024"
