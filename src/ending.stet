@@ -4,8 +4,8 @@ import ./digits { DigitCount, end_of }
 import ./exact
 import ./expression { Expression }
 import ./laws
-import ./modulus { Modulus, powers_repeat }
-import ./naturals { is_one, nat }
+import ./modulus { Modulus, powers_repeat, tens_leave_nothing }
+import ./naturals { is_one, nat, remainder }
 
 // An exponent with more bits than this is past the lead-in of any modulus's cycle.
 const small_exponent_bits = 64
@@ -44,6 +44,16 @@ fn residue_of_power(base: Expression, exponent: Expression, modulus: Modulus) ->
 
   base_residue = residue(base, modulus)
   proof laws.remainder_raised(base.value(), exponent.value(), modulus.number.value())
+
+  // Every power of 1 is 1, and a multiple of ten has only zeros here once it's past the lead-in.
+  proof laws.power_of_zero_and_one(exponent.value())
+  if is_one(base_residue) { return base_residue }
+  if remainder(base_residue, nat(10)).is_zero()
+      and exact.evaluate(exponent, small_exponent_bits) is none {
+    proof tens_leave_nothing(modulus, base_residue.value(), exponent.value())
+    return nat(0)
+  }
+
   modulus.raise(base_residue, shrunk(exponent, modulus))
 }
 

@@ -186,6 +186,19 @@ pub proof fn powers_repeat(modulus: Modulus, cycle: Modulus, base: Int, exponent
   )
 }
 
+pub proof fn tens_leave_nothing(modulus: Modulus, base: Int, exponent: Int) {
+  require base >= 0, base % 10 == 0, exponent >= modulus.lead_in()
+  claim power(base, exponent) % modulus.number.value() == 0
+
+  (twos, fives) = (modulus.twos, modulus.fives)
+  big.power_is_nonnegative(base, exponent)
+  big.exponents_add(base, twos, exponent - twos)
+  laws.bases_multiply(2, base / 2, twos)
+  big.exponents_add(base, fives, exponent - fives)
+  laws.bases_multiply(5, base / 5, fives)
+  twos_and_fives_combine(power(base, exponent), twos, fives)
+}
+
 pub spec fn Modulus.has_same_power(self, base: Int, m: Int, n: Int) -> Bool {
   power(base, m) % @number.value() == power(base, n) % @number.value()
 }
