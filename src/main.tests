@@ -58,6 +58,14 @@ test "a number that's shown whole at its end isn't too tall at its beginning" wi
   })
 }
 
+test "a tower that's too tall for the highest limit is given up on at once" with scenarios {
+  with_tool(() => {
+    too_tall = "unknown, as the tower is too tall (an exponent has more than"
+    expect run_command("9^9^9^9^9 -l 10 --max-exponent-digits 1000000000000")
+      == answer("unknown", "{too_tall} 1,000,000,000,000 digits)", "...4931945289")
+  })
+}
+
 test "a bad expression or option is refused" with scenarios {
   with_tool(() => {
     expect run_command("2+3")
