@@ -14,6 +14,22 @@ test "a tower is given up on" {
   expect evaluate(parse("2^2^64"), 1000) is none
 }
 
+type Base = Int where 2 <= it <= 1000
+type LongExponent = Int where 64 <= it <= 1_000_000_000
+
+// Writing out a power of a billion bits would run the test out of steps.
+test "nothing is written out on either side of an exponent that's too large for any number" (
+  base: Base,
+  exponent: LongExponent,
+) {
+  long = "({base}^{exponent})"
+  max_bits = 1_000_000_000_000
+  expect evaluate(parse("{base}^{long}"), max_bits) is none
+  expect evaluate(parse("{long}^{long}"), max_bits) is none
+  expect evaluate(parse("1^{long}"), max_bits) == nat(1)
+  expect evaluate(parse("0^{long}"), max_bits) == nat(0)
+}
+
 test "a zero or a one brings any tower down" {
   expect evaluate(parse("0 * 9^9^9^9"), 8) == nat(0)
   expect evaluate(parse("9^9^9^9 * 0"), 8) == nat(0)
