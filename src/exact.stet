@@ -4,8 +4,12 @@ import ./expression { Expression }
 import ./laws
 import ./naturals { is_one, nat, to_int }
 
-// Returns the expression's value, or none if it has more than `max_bits` bits. No number on the way
-// has more than twice that many, so this is quick to give up on a tower.
+// An exponent with more bits than this is above any `max_bits`.
+const max_exponent_bits = 64
+
+// Returns the expression's value, or none if it has more than `max_bits` bits. No base on the way
+// has more than twice that many, and no exponent more than 128, so this is quick to give up on a
+// tower.
 pub fn evaluate(expression: Expression, max_bits: Size) -> Nat? {
   require max_bits >= 1
   claim stands_for(result, expression.value(), max_bits)
@@ -44,8 +48,13 @@ fn evaluate_power(base: Expression, exponent: Expression, max_bits: Size) -> Nat
   proof laws.power_exceeds_exponent(max_bits)
   proof laws.power_of_zero_and_one(exponent.value())
 
-  exponent_value = evaluate(exponent, max_bits)
-  if is_zero(exponent_value) { return nat(1) }
+  // Under so large an exponent, only a base of 0 or 1 fits.
+  times = evaluate(exponent, max_exponent_bits) else {
+    proof laws.power_grows(2, max_bits, max(base.value(), 2), exponent.value())
+    return evaluate(base, 1)
+  }
+
+  if times.is_zero() { return nat(1) }
 
   base_value = try evaluate(base, max_bits)
   if base_value.is_zero() or is_one(base_value) { return base_value }
@@ -60,7 +69,6 @@ fn evaluate_power(base: Expression, exponent: Expression, max_bits: Size) -> Nat
     laws.power_grows(power(2, step), exponent.value(), base.value(), exponent.value())
   }
 
-  times = try exponent_value
   if nat(step).mul(times).compare(nat(max_bits)) >= 0 { return none }
 
   if_it_fits(base_value.pow(to_int(times)), max_bits)
