@@ -77,6 +77,16 @@ test "twos and fives that don't pair up are too tall" {
   expect summary("(2^9^9^9)^9^9^9 * 5^9^9^9") == "too tall"
 }
 
+test "most of the digits of a long product are quick to find" {
+  var factorial = nat(1), text = "1"
+  for factor in 2..=5000 {
+    factorial = factorial.mul(nat(factor))
+    text.add("*{factor}")
+  }
+
+  expect summary(text, 10_000) == "{factorial.decimal().first_bytes(10_000)} of 16326"
+}
+
 // `from_logarithm` only ends if more places bring the bounds together, which these two tests try.
 fn width(bounds: Bounds) -> Nat { subtract(bounds.high, bounds.low) }
 
