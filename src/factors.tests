@@ -24,6 +24,29 @@ test "twos and fives pair up across factors" {
     == Factors { core: [Power { base: nat(3), exponent: nat(1) }], zeros: nat(2_000_000_000_000) }
 }
 
+type FewExponents = Int where 1 <= it <= 4
+
+// Each power in the core takes a logarithm. Twos or fives that are left over make one more.
+test "the core has one power for each exponent, however many bases share it" (
+  powers: [(u16, FewExponents)],
+) {
+  var text = "1", exponents = Set<Int>()
+  for (base, exponent) in powers {
+    text.add("*{Int(base) + 1}^{exponent}")
+    exponents.add(exponent)
+  }
+
+  for product in [text, "({text})^10^12"] {
+    factors = factor(parse(product), 20) else panic("no exponent is that long")
+    expect factors.core.size <= exponents.size + 1
+  }
+}
+
+test "a base that's repeated under other exponents is still one power" {
+  expect factor(parse("7 * 7^2 * 7^3 * 7^4"), 20)
+    == Factors { core: [Power { base: nat(7), exponent: nat(10) }], zeros: nat(0) }
+}
+
 test "an exponent may have just as many digits as the limit" {
   expect factor(parse("7^99999"), 5) is not none
   expect factor(parse("7^100000"), 5) is none
