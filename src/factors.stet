@@ -57,14 +57,14 @@ pub fn factor(expression: Expression, max_exponent_digits: DigitCount) -> Factor
   var groups = Groups { max_exponent_digits }
   groups.collect(expression, nat(1), ground)
 
-  var factors = groups.exponents[ground].factors()
+  var factors = groups.products[ground].factors()
   spec core = product_value(factors.core)
   spec var all_zeros = factors.zeros?.value() else 0
-  for group in ground + 1..groups.exponents.size {
-    invariant groups_value(groups.exponents, groups.heights, group) == core * power(10, all_zeros)
+  for group in ground + 1..groups.products.size {
+    invariant groups_value(groups.products, groups.heights, group) == core * power(10, all_zeros)
     invariant if factors.zeros is some(zeros) { zeros.value() == all_zeros } else { group > 1 }
 
-    tall = groups.exponents[group].factors()
+    tall = groups.products[group].factors()
     if not tall.core.is_empty() { return none }
     if tall.zeros != nat(0) { factors.zeros = none }
 
@@ -82,7 +82,7 @@ pub fn factor(expression: Expression, max_exponent_digits: DigitCount) -> Factor
 // The bases, grouped by the tall exponents that they're raised to.
 type Groups {
   max_exponent_digits: DigitCount,
-  exponents: List<Exponents> = [Exponents {}],
+  products: List<Product> = [Product {}],
 
   // Leads from a group, by one more tall exponent, to another.
   above: Map<(GroupIndex, Expression), GroupIndex> = Map(),
@@ -90,7 +90,7 @@ type Groups {
   // What each group is raised to, which is the product of its tall exponents.
   heights: ProofOnly<List<Height>> = proof_only([Height { value: 1 }]),
 }
-  claim @heights.size == @exponents.size > ground and @heights[ground].value == 1
+  claim @heights.size == @products.size > ground and @heights[ground].value == 1
   claim every height in @heights { height.value >= 0 }
   claim every key, group in @above {
     key.0 < @heights.size
@@ -104,13 +104,13 @@ const ground = 0  // This group is under no tall exponent.
 
 // Multiplies a group by expression^outer.
 fn Groups.collect(edit self, expression: Expression, outer: Nat, group: GroupIndex) {
-  require group < @exponents.size
+  require group < @products.size
   proved require outer.value() == 0 or expression.value() > 0
   claim @keeps_groups_of(old self)
   claim @value()
     == (old self).value() * power(expression.value(), outer.value() * (old @heights)[group].value)
   claim is_tall(expression, outer.value(), @max_exponent_digits)
-    or @exponents.size == old @exponents.size
+    or @products.size == old @products.size
 
   if outer.is_zero() { return }
 
@@ -118,11 +118,11 @@ fn Groups.collect(edit self, expression: Expression, outer: Nat, group: GroupInd
   spec raised_to = outer.value() * height
   match expression {
     :number(base) => {
-      spec before = @exponents
-      @exponents[group].multiply_by(base, outer)
+      spec before = @products
+      @products[group].multiply_by(base, outer)
       proof group_grows(
         before,
-        @exponents,
+        @products,
         @heights,
         group,
         power(base.value(), outer.value()),
@@ -145,19 +145,19 @@ fn Groups.collect(edit self, expression: Expression, outer: Nat, group: GroupInd
 }
 
 fn Groups.group_above(edit self, group: GroupIndex, tall_exponent: Expression) -> GroupIndex {
-  require group < @exponents.size
+  require group < @products.size
   claim @keeps_groups_of(old self) and @value() == (old self).value()
   claim result < @heights.size
     and @heights[result].value == @heights[group].value * tall_exponent.value()
 
-  found = @above.get_or_insert((group, copy tall_exponent), @exponents.size)
-  if found == @exponents.size {
+  found = @above.get_or_insert((group, copy tall_exponent), @products.size)
+  if found == @products.size {
     spec height = Height { value: @heights[group].value * tall_exponent.value() }
-    spec exponents = @exponents
+    spec products = @products
     spec heights = @heights
-    @exponents.push(Exponents {})
+    @products.push(Product {})
     @heights = proof_only(@heights + [height])
-    proof same_groups(exponents, @exponents, heights, @heights, found)
+    proof same_groups(products, @products, heights, @heights, found)
     proof laws.power_of_zero_and_one(height.value)
   }
 
@@ -178,7 +178,39 @@ fn combined_exponent(outer: Nat, exponent: Expression, max_digits: DigitCount) -
   if digits.fits(product, max_digits) { product } else { none }
 }
 
-// A product of powers. The other bases are above 1, and share no factor with ten.
+// A product of powers. Each base will take a logarithm, so those that share an exponent are
+// multiplied into one, which is never longer than they were as they were written.
+type Product { bases_by_exponent: Map<Nat, Nat> = Map() }
+  claim every _, base in @bases_by_exponent { base.value() > 0 }
+
+fn Product.multiply_by(edit self, base: Nat, exponent: Nat) {
+  require not base.is_zero()
+  claim @value() == (old self).value() * power(base.value(), exponent.value())
+
+  spec before = @bases_by_exponent.entry_list()
+  edit merged = @bases_by_exponent.get_or_insert(exponent, nat(1))
+  merged = merged.mul(base)
+  proof base_grows(before, @bases_by_exponent.entry_list(), exponent, base.value())
+}
+
+fn Product.factors(self) -> Factors {
+  claim result.zeros is some(zeros)
+    and @value() == product_value(result.core) * power(10, zeros.value())
+  claim product_value(result.core) % 10 != 0
+
+  entries = @bases_by_exponent.entry_list()
+  var exponents = Exponents {}
+  for done, entry in entries {
+    invariant exponents.value() == bases_value(entries[..done])
+
+    exponents.multiply_by(entry.value, entry.key)
+  }
+
+  exponents.factors()
+}
+
+// The same product with its twos and fives taken out, and equal bases merged. The other bases are
+// above 1, and share no factor with ten.
 type Exponents { twos: Nat = Nat.zero(), fives: Nat = Nat.zero(), others: Map<Nat, Nat> = Map() }
   claim every base, _ in @others { is_prime_to_ten(base.value()) }
 

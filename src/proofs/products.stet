@@ -142,25 +142,78 @@ proof fn twos_and_fives_pair_up(twos: Int, fives: Int, others: Int) {
   }
 }
 
+spec fn bases_value(entries: [MapEntry<Nat, Nat>]) -> Int {
+  last = entries.last() else return 1
+  bases_value(entries[..entries.size - 1]) * power(last.value.value(), last.key.value())
+}
+
+spec fn Product.value(self) -> Int { bases_value(@bases_by_exponent.entry_list()) }
+
+// The base under `exponent` is multiplied by `factor`, or is new and is just that.
+proof fn base_grows(
+  before: [MapEntry<Nat, Nat>],
+  after: [MapEntry<Nat, Nat>],
+  exponent: Nat,
+  factor: Int,
+) {
+  at = map_index(before, exponent)
+
+  require if at >= 0 {
+    after.size == before.size
+      and after == before.with_item_at(at, after[at])
+      and after[at].key == exponent
+      and after[at].value.value() == before[at].value.value() * factor
+  } else {
+    after.size == before.size + 1
+      and after[..before.size] == before
+      and after[before.size].key == exponent
+      and after[before.size].value.value() == factor
+  }
+
+  claim bases_value(after) == bases_value(before) * power(factor, exponent.value())
+
+  if at >= 0 { entry_is_multiplied(before, at, after[at], factor) }
+}
+
+proof fn entry_is_multiplied(
+  entries: [MapEntry<Nat, Nat>],
+  at: Int,
+  grown: MapEntry<Nat, Nat>,
+  factor: Int,
+) {
+  require 0 <= at < entries.size
+  require grown.key == entries[at].key, grown.value.value() == entries[at].value.value() * factor
+  claim bases_value(entries.with_item_at(at, grown))
+    == bases_value(entries) * power(factor, grown.key.value())
+  decreases entries.size
+
+  last = entries.size - 1
+  if at == last {
+    laws.bases_multiply(entries[at].value.value(), factor, grown.key.value())
+  } else {
+    entry_is_multiplied(entries[..last], at, grown, factor)
+  }
+}
+
 spec data Height { value: Int }
 
 // The product of the first `count` groups.
-spec fn groups_value(groups: [Exponents], heights: [Height], count: Int) -> Int {
+spec fn groups_value(groups: [Product], heights: [Height], count: Int) -> Int {
   if not 0 < count <= min(groups.size, heights.size) { return 1 }
 
   groups_value(groups, heights, count - 1)
     * power(groups[count - 1].value(), heights[count - 1].value)
 }
 
-spec fn Groups.value(self) -> Int { groups_value(@exponents, @heights, @exponents.size) }
+spec fn Groups.value(self) -> Int { groups_value(@products, @heights, @products.size) }
 
 spec fn Groups.keeps_groups_of(self, earlier: Groups) -> Bool {
   earlier.heights.is_prefix_of(@heights) and @max_exponent_digits == earlier.max_exponent_digits
 }
 
 proof fn same_groups(
-  before: [Exponents],
-  after: [Exponents],
+  before: [Product],
+  after: [Product],
   heights: [Height],
   more_heights: [Height],
   count: Int,
@@ -177,8 +230,8 @@ proof fn same_groups(
 }
 
 proof fn group_grows(
-  before: [Exponents],
-  after: [Exponents],
+  before: [Product],
+  after: [Product],
   heights: [Height],
   at: Int,
   factor: Int,
