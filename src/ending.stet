@@ -88,7 +88,6 @@ proof fn padded_remainder_is_the_end(n: Int, count: Int) {
     below = power(10, count - 1)
     padded_remainder_is_the_end(n / 10, count - 1)
     rest = n / 10 % below
-    prove decimal(n) == decimal(n / 10) + [48 + n % 10]
     prove zero_padded(10 * rest + n % 10, count) == zero_padded(rest, count - 1) + [48 + n % 10]
   }
 }

@@ -45,7 +45,6 @@ fn evaluate_power(base: Expression, exponent: Expression, max_bits: Size) -> Nat
   require max_bits >= 1
   claim stands_for(result, power(base.value(), exponent.value()), max_bits)
 
-  proof laws.power_exceeds_exponent(max_bits)
   proof laws.power_of_zero_and_one(exponent.value())
 
   // Under so large an exponent, only a base of 0 or 1 fits.

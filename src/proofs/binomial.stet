@@ -104,7 +104,6 @@ proof fn growth_dies_out(base: Int, start: Int, step: Int, terms: Int, twos: Int
     laws.bases_multiply(k, size(step, step), terms)
     laws.bases_multiply(power(2, step), power(5, step), terms)
     laws.exponents_multiply(2, step, terms)
-    laws.exponents_multiply(5, step, terms)
   }
 
   spare = size(lead_in - twos, lead_in - fives)
@@ -134,7 +133,6 @@ proof fn remainders_make_the_power(
 
   first = power(base, start)
   factor = power(base, stride)
-  big.power_is_nonnegative(base, start)
 
   prove is_congruent(first * power(growth, terms), 0, m) by {
     laws.congruent_powers(growth, factor - 1, terms, m)

@@ -175,7 +175,6 @@ pub proof fn powers_repeat(modulus: Modulus, cycle: Modulus, base: Int, exponent
 
   (twos, fives) = (modulus.twos, modulus.fives)
   cycle_covers_lead_in(twos, fives)
-  big.power_is_nonnegative(base, stand_in)
   cycles = exponent / period(twos, fives)
   whole_cycles_change_nothing(
     base,
@@ -191,7 +190,6 @@ pub proof fn tens_leave_nothing(modulus: Modulus, base: Int, exponent: Int) {
   claim power(base, exponent) % modulus.number.value() == 0
 
   (twos, fives) = (modulus.twos, modulus.fives)
-  big.power_is_nonnegative(base, exponent)
   big.exponents_add(base, twos, exponent - twos)
   laws.bases_multiply(2, base / 2, twos)
   big.exponents_add(base, fives, exponent - fives)

@@ -142,7 +142,6 @@ proof fn padded_ln_sum_rises_quickly(a: Int, b: Int, bottom: Int, count: Int) {
 
   prove padded_slope * (bottom * bottom - a * a) >= power(bottom, 2 * count) by {
     slope_is_geometric(a, bottom, count)
-    big.power_is_nonnegative(a, odd - 1)
     laws.products_keep_order(3 * a, bottom, 3 * a, bottom)
   }
 
@@ -314,10 +313,4 @@ proof fn piece_is_split_off(rest: Fraction, scale: Int, earlier: Fraction, whole
     .times(fraction(top, scale))
     .times(fraction(rest.top * scale, rest.bottom * top))
     .equals(whole)
-
-  big.multiply_both_sides(
-    top * scale,
-    earlier.top * rest.top * whole.bottom,
-    whole.top * earlier.bottom * rest.bottom,
-  )
 }
