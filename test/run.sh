@@ -38,6 +38,13 @@ expect_answer '1 digit' 7 7 "$(repeat '(' 65000)7$(repeat ')' 65000)"
 expect_answer '31,014 digits' '22839049868122788304...' '...07468846072767900003' "$(repeat '3*' 65000)3"
 expect_answer "$too_tall" '10000000000000000000...' '...00000000000000000000' "$(repeat '10^' 43000)10"
 expect_answer '1 digit' 1 1 "$(repeat '(' 32000)1$(repeat '^2)' 32000)"
+expect_answer \
+  '77049236912915568942...56569212662257722425 digits (a count that itself has 9,633 digits)' \
+  '90217539454557313175...' '...40570094554290585601' "$(repeat '(' 32000)7$(repeat '^2)' 32000)"
+expect_answer "$too_tall" '10000000000000000000...' '...00000000000000000000' \
+  "2^$(repeat '9^' 32000)9 * 5^$(repeat '9^' 32000)9"
+expect_answer '90,334 digits' '35245206186786892637...' '...00000000000000000000' \
+  "$(seq -s '*' 23000)"
 
 code=0
 "$PROGRAM" "$(repeat '(' 131000)" 2> err || code=$?
