@@ -5,6 +5,17 @@
 - **How tall is too tall?** The spec gives no number. A first digit takes a logarithm with as many
   places as the exponent has digits, so by default an exponent may have a million digits. That
   admits 7^7^7^7, but not 8^8^8^8. An option moves the line.
+- **Should a request that's out of reach be refused?** The spec sets no limit, so any count up to a
+  trillion is attempted. `7^10^13 --first 1000000000000` could never fit in memory, but it keeps
+  running in silence. A lower cap would refuse it, along with some requests that can be met.
+- **Are minutes acceptable for a million last digits of a tower?** The spec gives no speed. Doing
+  much better would take a new way of raising to long exponents, and a new proof.
+- **Should a too-tall number's length be given in part?** It's only called unknown here. But the
+  length of `10^10^10^10` is exactly 10^10^10 + 1, and that of `9^9^9^9` has first digits and a
+  length of its own that could be found. "Whatever can be established" might cover those.
+- **Should equal tall exponents be recognized when they're written differently?** They aren't, so
+  `4^9^9^9 * 5^(2*9^9^9)` is called too tall, though it's a power of ten and begins 1000. Multiples
+  like this one could be matched, but any such rule would leave some other spelling out.
 
 ## Rules that must always hold
 1. The last digits that I'm shown are those of the full number, however tall the tower is.

@@ -30,7 +30,7 @@ from it. Powers come before products, and a tower is worked out from the top, so
 | `--max-exponent-digits N` | A tower with a longer exponent is too tall (1,000,000) |
 
 It exits with 0 when it has answered, even for a tower that's too tall, and with 2 for a bad
-expression or option.
+expression or option. It exits with 101 if it can't write the answer, and 102 if memory runs out.
 
 ## How it works
 - **Last digits** are a remainder modulo a power of ten. Powers repeat in a cycle there, so an
@@ -40,9 +40,14 @@ expression or option.
   an upper bound. If the two disagree, it tries again with more places. Factors of ten are first
   counted exactly and set aside (src/factors.stet, src/beginning.stet, src/logarithm.stet).
 
-Most questions take milliseconds. The beginning of `7^7^7^7` takes about 3 seconds, and each further
-base with so long an exponent adds a few more. A million first digits of `7^10^12` take 13 seconds,
-and a million last digits 3. The last 3,000 digits of a tower with 3,000 floors take 10.
+Most questions take milliseconds. The beginning of `7^7^7^7` takes about 3 seconds, and each
+different exponent of that length adds a few more. A million first digits of `7^10^12` take about 10
+seconds, and a million last digits 2.
+
+Many last digits of a tower are much slower. For `9^9^9^9`, 10,000 take 0.1 seconds, 100,000 take 10
+and a million take 11 minutes. The last 3,000 digits of a tower with 3,000 floors take 10 seconds.
+Nothing checks that a request is within reach, so one for billions of digits may run for hours, or
+until memory runs out, with no warning.
 
 ## What's proved, and what's tested
 Proved, for any expression and options, given that the library's big numbers and text are right:
@@ -56,7 +61,7 @@ Proved, for any expression and options, given that the library's big numbers and
 - The first digits or the length are only called unknown if an exponent, or a product of nested
   ones, really is over the limit, and the number is too long to be shown whole at either end.
   The last digits are given even then.
-- The search for last digits never goes on forever.
+- The search for last digits never goes on forever. How long it takes isn't proved.
 
 The proofs start from the expression and the options as they were read, and are about the answers
 that do get printed. So these are only tested:
@@ -71,7 +76,7 @@ that do get printed. So these are only tested:
   for bracketed bases, tall towers, and exponents on both sides of the limit.
 - **That it doesn't crash,** which is tried on expressions of up to 128 KiB. Overflow, division by
   zero and a negative difference are checked as it runs, and would stop it before it printed
-  anything. Asking for more digits than fit in memory ends it with an error.
+  anything.
 
 Stet's claims have no real numbers, so src/exponential.stet compares e^x with fractions through
 powers of 1 + 1/n. That's only a step in the proof, whose result is about whole numbers. The longer
