@@ -52,3 +52,8 @@ pub spec fn start_of(written: [u8], count: Int) -> [u8] {
 pub spec fn end_of(written: [u8], count: Int) -> [u8] {
   written[written.size - min(max(count, 0), written.size)..]
 }
+
+// Whether `first` is what's left of `n` without its last `dropped` digits.
+pub spec fn is_cut(first: Int, n: Int, dropped: Int) -> Bool {
+  first * power(10, dropped) <= n < (first + 1) * power(10, dropped)
+}
