@@ -1,0 +1,152 @@
+// A whole number that's known to lie between two sparse ones. Sums are kept exactly. Long factors
+// are first rounded outward, so too few digits can leave a question open, but can't give a wrong
+// answer.
+import big { Nat, power }
+import ./digits { is_cut }
+import ./laws
+import ./naturals { nat }
+import ./sparse { Sparse }
+
+// A factor that's no larger than this isn't worth rounding, so 2 * (10^10^12 - 1) stays exact.
+const few_blocks = 8
+const few_bits = 16_000
+
+// The number itself, which only claims can afford.
+pub spec data Exact { value: Int }
+
+pub type Interval { pub readonly low: Sparse, pub readonly high: Sparse, exact: ProofOnly<Exact> }
+  claim @low.value() <= @exact.value <= @high.value()
+
+pub spec fn Interval.value(self) -> Int { @exact.value }
+
+pub fn Interval.new(low: Sparse, high: Sparse, exact: ProofOnly<Exact>) -> Interval {
+  proved require low.value() <= exact.value <= high.value()
+  claim result.value() == exact.value
+
+  Interval { low, high, exact }
+}
+
+pub fn Interval.exactly(n: Sparse) -> Interval {
+  claim result.value() == n.value()
+
+  Interval { low: n, high: n, exact: proof_only(Exact { value: n.value() }) }
+}
+
+// Returns the number if the two bounds are the same.
+pub fn Interval.known(self) -> Sparse? {
+  claim if result is some(n) { n.value() == @value() }
+
+  if @low.is_below(@high) { none } else { @low }
+}
+
+pub fn Interval.is_surely_zero(self) -> Bool {
+  claim if result { @value() == 0 }
+
+  @low.sign() == 0 and @high.sign() == 0
+}
+
+pub fn Interval.plus(self, other: Interval) -> Interval {
+  claim result.value() == @value() + other.value()
+
+  Interval {
+    low: @low.plus(other.low),
+    high: @high.plus(other.high),
+    exact: proof_only(Exact { value: @value() + other.value() }),
+  }
+}
+
+pub fn Interval.negated(self) -> Interval {
+  claim result.value() == -@value()
+
+  Interval {
+    low: @high.negated(),
+    high: @low.negated(),
+    exact: proof_only(Exact { value: -@value() }),
+  }
+}
+
+// Multiplies by 10^zeros.
+pub fn Interval.shifted(self, zeros: Nat) -> Interval {
+  claim result.value() == @value() * power(10, zeros.value())
+
+  unit = Sparse(nat(1), zeros)
+  Interval {
+    low: @low.times(unit),
+    high: @high.times(unit),
+    exact: proof_only(Exact { value: @value() * unit.value() }),
+  }
+}
+
+// Each factor is taken to at least `precision` digits.
+pub fn Interval.times(self, other: Interval, precision: Size) -> Interval {
+  proved require @value() >= 0 and other.value() >= 0
+  claim result.value() == @value() * other.value()
+
+  (left, right) = (@shortened(precision), other.shortened(precision))
+  Interval {
+    low: left.low.times(right.low),
+    high: left.high.times(right.high),
+    exact: proof_only(Exact { value: @value() * other.value() }),
+  }
+}
+
+// This takes a multiplication or two for each bit of the exponent, and loses a bit to each.
+pub fn Interval.raised(self, exponent: Nat, precision: Size) -> Interval {
+  proved require @value() >= 0
+  claim result.value() == power(@value(), exponent.value()) >= 0
+
+  if exponent.is_zero() { return Interval.exactly(Sparse(nat(1))) }
+
+  root = @raised(exponent.shr(1), precision)
+  square = root.times(root, precision)
+  proof big.exponents_add(@value(), exponent.value() / 2, exponent.value() / 2)
+  if exponent.is_odd() { square.times(self, precision) } else { square }
+}
+
+fn Interval.shortened(self, precision: Size) -> Interval {
+  proved require @value() >= 0
+  claim result.value() == @value() and result.low.value() >= 0
+
+  bits = few_bits + 4 * precision
+  low = @low_from_zero()
+  Interval {
+    low: if low.fits_in(few_blocks, bits) { low } else { leading(low, precision).least() },
+    high: if @high.fits_in(few_blocks, bits) { @high } else { leading(@high, precision).most() },
+    exact: @exact,
+  }
+}
+
+// When much has cancelled, the lower bound can be negative though the number isn't.
+pub fn Interval.low_from_zero(self) -> Sparse {
+  claim result.value() == max(@low.value(), 0)
+
+  if @low.sign() < 0 { :zero } else { @low }
+}
+
+// The first digits of a number, and how many more it has.
+pub data Leading { first: Nat, dropped: Nat }
+
+pub spec fn Leading.begins(self, n: Int) -> Bool { is_cut(@first.value(), n, @dropped.value()) }
+
+// Keeps at least `precision` digits.
+pub fn leading(n: Sparse, precision: Size) -> Leading {
+  proved require n.value() >= 0
+  claim result.begins(n.value())
+
+  dropped = n.least_tens().checked_sub(nat(precision)) else nat(0)
+  Leading { first: n.without_last(dropped), dropped }
+}
+
+// The first digits, followed by zeros.
+pub fn Leading.least(self) -> Sparse {
+  claim result.value() == @first.value() * power(10, @dropped.value())
+
+  Sparse(@first, @dropped)
+}
+
+// The first digits, followed by nines. Rounding up any further would change them.
+pub fn Leading.most(self) -> Sparse {
+  claim result.value() == (@first.value() + 1) * power(10, @dropped.value()) - 1
+
+  Sparse(@first.add(nat(1)), @dropped).minus(Sparse(nat(1)))
+}
