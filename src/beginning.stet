@@ -2,16 +2,18 @@
 part proofs/first_digits
 
 import big { Nat, power }
+import system
 import ./bounds { Bounds }
-import ./digits { DigitCount, start_of }
+import ./digits { DigitCount, is_cut, start_of }
 import ./exact
 import ./exponential { Fixed, exp_at_least, exp_at_most, fixed, span }
 import ./expression { Expression }
 import ./factors { Power, product_value }
 import ./fractions { Fraction, fraction }
+import ./interval
 import ./laws
 import ./logarithm
-import ./naturals { nat }
+import ./naturals { nat, subtract }
 
 // The first try works to this many more binary places than the digits need.
 const first_spare_places = 64
@@ -71,7 +73,7 @@ fn written_out(expression: Expression, count: DigitCount, short_digits: DigitCou
   Measured { digits: all_digits.first_bytes(count), length: nat(all_digits.size) }
 }
 
-fn product_of(powers: [Power]) -> Expression {
+pub fn product_of(powers: [Power]) -> Expression {
   claim result.value() == product_value(powers)
 
   var product: Expression = :number(nat(1))
@@ -80,6 +82,16 @@ fn product_of(powers: [Power]) -> Expression {
   }
 
   product
+}
+
+// The first `count` digits of a core, as a number.
+pub fn leading(core: [Power], count: DigitCount) -> interval.Leading {
+  proved require product_value(core) >= power(10, count) and product_value(core) % 10 != 0
+  claim result.begins(product_value(core)) and result.dropped.value() >= 1
+
+  found = from_logarithm(core, count)
+  first = Nat.parse_decimal(found.digits, system.no_limit) else panic("they're digits")
+  interval.Leading { first, dropped: subtract(found.length, nat(count)) }
 }
 
 // The core has more than `count` digits, and doesn't end in 0. So it lies strictly between two

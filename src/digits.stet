@@ -4,7 +4,12 @@ import ./laws
 import ./naturals { nat }
 
 // A trillion digits is far more than fits in memory, and keeps every count of bits in range.
-pub type DigitCount = Int where 1 <= it <= 1_000_000_000_000, "has to be from 1 to a trillion"
+const trillion = 1_000_000_000_000
+
+pub type DigitCount = Int where 1 <= it <= trillion, "has to be from 1 to a trillion"
+
+// Adds spare digits to work with. A count that's already beyond any memory gets no more.
+pub fn more(count: DigitCount, spare: Size) -> DigitCount { min(count + spare, trillion) }
 
 // Two to this power is above 10^count.
 pub fn enough_bits(count: DigitCount) -> Size {

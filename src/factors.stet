@@ -40,6 +40,9 @@ pub spec fn is_tall(expression: Expression, outer: Int, max_exponent_digits: Int
   }
 }
 
+// The least that a tall exponent makes of any base above 1.
+pub spec fn least_tall(max_exponent_digits: Int) -> Int { power(2, power(10, max_exponent_digits)) }
+
 // An exponent is *tall* if it has more than `max_exponent_digits` digits. This returns none if
 // there is one, unless all that's raised to it makes a power of ten.
 pub fn factor(expression: Expression, max_exponent_digits: DigitCount) -> Factors? {
@@ -53,6 +56,13 @@ pub fn factor(expression: Expression, max_exponent_digits: DigitCount) -> Factor
 
   claim is_tall(expression, 1, max_exponent_digits)
     or (result is some(found) and found.zeros is not none)
+
+  // What's given up on is enormous, and so outweighs whatever is taken from it.
+  claim if result is some(found) {
+    found.zeros is not none or power(10, zeros_at_end(number)) >= least_tall(max_exponent_digits)
+  } else {
+    number >= least_tall(max_exponent_digits)
+  }
 
   var groups = Groups { max_exponent_digits }
   groups.collect(expression, nat(1), ground)
@@ -165,7 +175,7 @@ fn Groups.group_above(edit self, group: GroupIndex, tall_exponent: Expression) -
 }
 
 // (a^exponent)^outer is a to the product of the two. Returns none if that has too many digits.
-fn combined_exponent(outer: Nat, exponent: Expression, max_digits: DigitCount) -> Nat? {
+pub fn combined_exponent(outer: Nat, exponent: Expression, max_digits: DigitCount) -> Nat? {
   spec exact_product = outer.value() * exponent.value()
   proved require outer.value() > 0
   claim if result is some(combined) {

@@ -108,19 +108,12 @@ fn Interval.shortened(self, precision: Size) -> Interval {
   claim result.value() == @value() and result.low.value() >= 0
 
   bits = few_bits + 4 * precision
-  low = @low_from_zero()
+  low = @low.or_zero()  // When much has cancelled, it can be negative though the number isn't.
   Interval {
     low: if low.fits_in(few_blocks, bits) { low } else { leading(low, precision).least() },
     high: if @high.fits_in(few_blocks, bits) { @high } else { leading(@high, precision).most() },
     exact: @exact,
   }
-}
-
-// When much has cancelled, the lower bound can be negative though the number isn't.
-pub fn Interval.low_from_zero(self) -> Sparse {
-  claim result.value() == max(@low.value(), 0)
-
-  if @low.sign() < 0 { :zero } else { @low }
 }
 
 // The first digits of a number, and how many more it has.

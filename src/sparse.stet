@@ -35,6 +35,12 @@ pub fn Sparse.sign(self) -> Int {
   }
 }
 
+pub fn Sparse.or_zero(self) -> Sparse {
+  claim result.value() == max(@value(), 0)
+
+  if @sign() < 0 { :zero } else { self }
+}
+
 pub fn Sparse.is_below(self, other: Sparse) -> Bool {
   claim result == (@value() < other.value())
 

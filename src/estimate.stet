@@ -1,0 +1,220 @@
+// Bounds on the size of an expression, in a form that can be added and subtracted.
+import big { Nat, power }
+import ./beginning
+import ./digits { DigitCount }
+import ./exact
+import ./expression { Expression }
+import ./factors { Power, least_tall, product_value }
+import ./interval { Exact, Interval }
+import ./laws
+import ./naturals { nat }
+import ./sparse { Sparse }
+
+// Up to this many bits, an exponent is quicker to raise to by squaring than by logarithms.
+const most_squarings = 64
+
+// A tall tower's lower bound takes as much room as an exponent at the limit, so it stops rising
+// here.
+const highest_useful_limit = 1_000_000
+
+pub data Effort {
+  precision: DigitCount,  // how many first digits of a term are found
+  // a term is exact if it has this many, leaving out the zeros at its end
+  short_digits: DigitCount,
+  max_exponent_digits: DigitCount,
+}
+
+pub type Estimate = within(Interval) | tens(Tens) | at_least(Floor)
+
+// The number lead * 10^zeros + rest, which has too many zeros to count.
+pub type Tens {
+  pub readonly lead: Interval,
+  pub readonly least_zeros: Nat,
+  pub readonly rest: Interval,
+  pub readonly zeros: ProofOnly<Exact>,
+}
+  claim @lead.value() >= 1 and @zeros.value >= @least_zeros.value()
+
+// A number that's too tall for an upper bound.
+pub type Floor { low: Sparse, exact: ProofOnly<Exact> }
+  claim @low.value() <= @exact.value
+
+pub spec fn Estimate.value(self) -> Int {
+  match self {
+    :within(bounds) => bounds.value()
+    :tens(tens) => tens.lead.value() * power(10, tens.zeros.value) + tens.rest.value()
+    :at_least(floor) => floor.exact.value
+  }
+}
+
+pub fn exactly(n: Sparse) -> Estimate {
+  claim result.value() == n.value()
+
+  :within(Interval.exactly(n))
+}
+
+fn at_least(low: Sparse, exact: ProofOnly<Exact>) -> Estimate {
+  proved require low.value() <= exact.value
+  claim result.value() == exact.value
+
+  :at_least(Floor { low, exact })
+}
+
+pub fn Estimate.low(self) -> Sparse {
+  claim result.value() <= @value()
+
+  match self {
+    :within(bounds) => bounds.low
+    :tens(tens) => Sparse(nat(1), tens.least_zeros).plus(tens.rest.low)
+    :at_least(floor) => floor.low
+  }
+}
+
+pub fn Estimate.is_surely_below(self, n: Sparse) -> Bool {
+  claim if result { @value() < n.value() }
+
+  self is :within(bounds) and bounds.high.is_below(n)
+}
+
+pub fn Estimate.plus(self, other: Estimate) -> Estimate {
+  claim result.value() == @value() + other.value()
+
+  if other is :within(bounds) { return @moved_by(bounds) }
+  if self is :within(bounds) { return other.moved_by(bounds) }
+
+  at_least(@low().plus(other.low()), proof_only(Exact { value: @value() + other.value() }))
+}
+
+// Returns none if what's taken away has no upper bound.
+pub fn Estimate.minus(self, other: Estimate) -> Estimate? {
+  claim if result is some(difference) { difference.value() == @value() - other.value() }
+
+  :within(bounds) = other else return none
+  @moved_by(bounds.negated())
+}
+
+fn Estimate.moved_by(self, step: Interval) -> Estimate {
+  claim result.value() == @value() + step.value()
+
+  match self {
+    :within(bounds) => :within(bounds.plus(step))
+    :tens(tens) => :tens(Tens { ..tens, rest: tens.rest.plus(step) })
+    :at_least(floor) =>
+      at_least(floor.low.plus(step.low), proof_only(Exact { value: @value() + step.value() }))
+  }
+}
+
+pub fn Estimate.times(self, other: Estimate, precision: DigitCount) -> Estimate {
+  proved require @value() >= 0 and other.value() >= 0
+  claim result.value() == @value() * other.value()
+
+  if @is_surely_below(Sparse(nat(1))) or other.is_surely_below(Sparse(nat(1))) {
+    return exactly(:zero)
+  }
+
+  if other is :within(factor) {
+    if self is :within(bounds) { return :within(bounds.times(factor, precision)) }
+    if self is :tens(tens) and tens.rest.is_surely_zero() and factor.low.sign() > 0 {
+      return :tens(Tens { ..tens, lead: tens.lead.times(factor, precision) })
+    }
+  }
+
+  least =
+    Interval.exactly(@low().or_zero()).times(Interval.exactly(other.low().or_zero()), precision)
+  at_least(least.low, proof_only(Exact { value: @value() * other.value() }))
+}
+
+pub fn Estimate.raised(self, exponent: Expression, effort: Effort) -> Estimate {
+  spec raised = Exact { value: power(@value(), exponent.value()) }
+  proved require @value() >= 0
+  claim result.value() == raised.value
+
+  two = Sparse(nat(2))
+  match factors.combined_exponent(nat(1), exponent, effort.max_exponent_digits) {
+    some(times) if times.is_zero() => return exactly(Sparse(nat(1)))
+    _ if @is_surely_below(two) => return self
+    some(times) => if self is :within(base) { return :within(raise(base, times, effort)) }
+    none => if not @low().is_below(two) {
+      return at_least(Sparse(nat(1), least_tall_tens(effort)), proof_only(raised))
+    }
+  }
+
+  at_least(@low(), proof_only(raised))
+}
+
+fn raise(base: Interval, exponent: Nat, effort: Effort) -> Interval {
+  proved require base.value() >= 0 and exponent.value() > 0
+  claim result.value() == power(base.value(), exponent.value())
+
+  precision = effort.magnified_by(exponent).precision
+  if exponent.bit_length() <= most_squarings { return base.raised(exponent, precision) }
+
+  low = interval.leading(base.low.or_zero(), precision)
+  high = interval.leading(base.high, precision)
+  least = of_power(low.first, low.dropped, exponent, effort)
+  too_large = of_power(high.first.add(nat(1)), high.dropped, exponent, effort)
+  Interval(
+    least.low,
+    too_large.high.minus(Sparse(nat(1))),
+    proof_only(Exact { value: power(base.value(), exponent.value()) }),
+  )
+}
+
+fn of_power(first: Nat, zeros: Nat, exponent: Nat, effort: Effort) -> Interval {
+  claim result.value() == power(first.value() * power(10, zeros.value()), exponent.value())
+
+  :within(bounds) = of_product(:power(:number(first), :number(exponent)), effort)
+    else panic("the exponent is within the limit")
+
+  bounds.shifted(zeros.mul(exponent))
+}
+
+// An exponent magnifies the error in its base, which so needs another digit for each of its own.
+fn Effort.magnified_by(self, exponent: Nat) -> Effort {
+  Effort { ..self, precision: digits.more(@precision, exponent.bit_length() / 3) }
+}
+
+pub fn of_product(product: Expression, effort: Effort) -> Estimate {
+  claim result.value() == product.value()
+
+  if product is :number(n) { return exactly(Sparse(n)) }
+  if exact.evaluate(product, 64) is some(small) { return exactly(Sparse(small)) }
+
+  found = factors.factor(product, effort.max_exponent_digits) else {
+    tall = Sparse(nat(1), least_tall_tens(effort))
+    return at_least(tall, proof_only(Exact { value: product.value() }))
+  }
+
+  core = of_core(found.core, effort)
+  if found.zeros is some(zeros) { return :within(core.shifted(zeros)) }
+
+  :tens(Tens {
+    lead: core,
+    least_zeros: least_tall_tens(effort),
+    rest: Interval.exactly(:zero),
+    zeros: proof_only(Exact { value: factors.zeros_at_end(product.value()) }),
+  })
+}
+
+fn of_core(core: [Power], effort: Effort) -> Interval {
+  proved require product_value(core) % 10 != 0
+  claim result.value() == product_value(core)
+
+  // With the extra quarter, what isn't exact stays plainly long even if thousands of digits cancel.
+  exact_digits = max(digits.more(effort.short_digits, effort.short_digits / 4), effort.precision)
+  if exact.evaluate(beginning.product_of(core), digits.enough_bits(exact_digits)) is some(n) {
+    return Interval.exactly(Sparse(n))
+  }
+
+  // It doesn't end in 0, so it's more than its first digits followed by zeros.
+  found = beginning.leading(core, effort.precision)
+  low = found.least().plus(Sparse(nat(1)))
+  Interval(low, found.most(), proof_only(Exact { value: product_value(core) }))
+}
+
+// Any tower that's too tall is at least ten to this power.
+fn least_tall_tens(effort: Effort) -> Nat {
+  claim power(10, result.value()) <= least_tall(effort.max_exponent_digits)
+
+  nat(1).shl(3 * min(effort.max_exponent_digits, highest_useful_limit) - 2)
+}

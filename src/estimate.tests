@@ -1,0 +1,58 @@
+import ./model { Sample, full_value }
+import ./parser { parse }
+
+// Almost nothing is exact with this, so that small numbers take the same paths as enormous ones.
+fn rough(precision: DigitCount) -> Effort {
+  Effort { precision, short_digits: 1, max_exponent_digits: 1000 }
+}
+
+fn Estimate.has(self, n: big.Integer) -> Bool {
+  :within(bounds) = self else return false
+  number = if n.negative { Sparse(n.magnitude).negated() } else { Sparse(n.magnitude) }
+  not number.is_below(bounds.low) and not bounds.high.is_below(number)
+}
+
+type FewDigits = Int where 1 <= it <= 40
+
+test "the full numbers lie between the bounds" (a: Sample, b: Sample, precision: FewDigits) {
+  x = (full_value(a.expression()) else return).to_integer()
+  y = (full_value(b.expression()) else return).to_integer()
+  left = of_product(a.expression(), rough(precision))
+  right = of_product(b.expression(), rough(precision))
+  expect left.has(x) and left.plus(right).has(x.add(y))
+  expect left.minus(right) is some(difference) and difference.has(x.sub(y))
+  expect left.times(right, precision).has(x.mul(y))
+  expect left.raised(parse("3"), rough(precision)).has(x.pow(3))
+}
+
+fn estimated(text: Str) -> Estimate { of_product(parse(text), rough(30)) }
+
+fn first_of(bound: Sparse) -> Text {
+  "{interval.leading(bound, 20).first.decimal().first_bytes(20)} of {bound.length()}"
+}
+
+test "a long exponent gives the same digits as it would in a plain power" {
+  effort = rough(30)
+  for exponent in ["10^18", "10^40"] {
+    base = of_product(parse("7^10^12"), effort.magnified_by(nat(10).pow(40)))
+    :within(raised) = base.raised(parse(exponent), effort) else panic("it isn't tall")
+    plain = first_of(estimated("(7^10^12)^{exponent}").low())
+    expect first_of(raised.low) == plain and first_of(raised.high) == plain
+  }
+}
+
+test "a tall tower outweighs one that isn't, and can't be taken from anything" {
+  for tower in ["9^9^9^9", "3*10^10^10^10"] {
+    tall = estimated(tower)
+    expect estimated("7^10^800").is_surely_below(tall.low())
+    expect tall.minus(estimated("7^10^800")) is some(rest) and rest.low().sign() > 0
+    expect estimated("5").minus(tall) is none and tall.minus(tall) is none
+  }
+}
+
+test "a zero or a one brings a tall estimate down" {
+  tall = estimated("9^9^9^9")
+  expect tall.times(estimated("0"), 30).has(big.Integer.from_int(0))
+  expect tall.raised(parse("0"), rough(30)).has(big.Integer.from_int(1))
+  expect estimated("1").raised(parse("9^9^9^9"), rough(30)).has(big.Integer.from_int(1))
+}
