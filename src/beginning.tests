@@ -1,6 +1,5 @@
-import ./model { Sample, full_value }
+import ./model { Sample, full_value, parse }
 import ./naturals { subtract }
-import ./parser { parse }
 
 type FewDigits = Int where 1 <= it <= 80
 

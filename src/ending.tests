@@ -1,5 +1,4 @@
-import ./model { Sample, full_value }
-import ./parser { parse }
+import ./model { Sample, full_value, parse }
 
 type FewDigits = Int where 1 <= it <= 80
 

@@ -1,5 +1,4 @@
-import ./model { Sample, full_value }
-import ./parser { parse }
+import ./model { Sample, full_value, parse }
 
 // Almost nothing is exact with this, so that small numbers take the same paths as enormous ones.
 fn rough(precision: DigitCount) -> Effort {

@@ -1,5 +1,4 @@
-import ./model { Sample, full_value }
-import ./parser { parse }
+import ./model { Sample, full_value, parse }
 
 test "a value is found exactly when it fits" (sample: Sample, spare_bits: u8) {
   expression = sample.expression()

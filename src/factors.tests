@@ -1,6 +1,5 @@
-import ./model { Sample, full_value }
+import ./model { Sample, full_value, parse }
 import ./naturals { remainder, to_int }
-import ./parser { parse }
 
 fn value_of(core: [Power]) -> Nat {
   var value = nat(1)

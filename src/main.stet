@@ -9,6 +9,7 @@ import ./answer
 import ./digits { DigitCount }
 import ./parser
 import ./report
+import ./settle { settle }
 
 // Gives the length, first digits and last digits of a number that's too large to write out.
 data Options {
@@ -31,8 +32,8 @@ fn main() -> u8 {
   claim never uses Stdout except [Console.print, cli.read, cli.report]
   claim before Console.print(text) {
     any cli.read<Options>(_, _, _, _, _) returned options {
-      any parser.parse(source) returned expression {
-        source == options.expression and answer.is_right(text, expression, report.Request {
+      any parser.parse(source) returned formula {
+        source == options.expression and answer.is_right(text, settle(formula), report.Request {
           first: options.first,
           last: options.last,
           full_length: options.full_length,
@@ -46,7 +47,7 @@ fn main() -> u8 {
   claim after parser.parse(_) returned _ { Console.print called }
 
   options = cli.read<Options>("ends") catch e { return cli.report(e) }
-  expression = parser.parse(options.expression) catch e {
+  formula = parser.parse(options.expression) catch e {
     position = options.expression[..e.offset].char_count() + 1
     return io.report(2, "ends: character {position}: {system.unquoted_line(e.message)}")
   }
@@ -58,6 +59,6 @@ fn main() -> u8 {
     max_exponent_digits: options.max_exponent_digits,
   }
 
-  Console.print(report.describe(expression, request))
+  Console.print(report.describe(settle(formula), request))
   0
 }

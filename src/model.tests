@@ -1,6 +1,8 @@
 // Small expressions for generated tests, and their full values by plain arithmetic.
 import big { Nat }
 import ./expression { Expression }
+import ./parser
+import ./settle { settle }
 
 // These are rich in the factors of ten, and in numbers just beside a power of ten.
 const awkward_numbers = [0, 1, 2, 4, 5, 8, 10, 20, 25, 50, 99, 100, 101, 125, 999, 1000, 1024]
@@ -15,6 +17,8 @@ pub type Sample =
   | product(Sample, Sample)
   | power(Sample, Sample)
   | modest_power(Sample, u8)
+
+pub fn parse(text: Str) -> Expression { settle(parser.parse(text)) }
 
 fn number(n: u64) -> Expression { :number(Nat.from_u64(n)) }
 

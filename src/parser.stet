@@ -6,11 +6,11 @@
 import big { Nat }
 import scan { Scanner }
 import system
-import ./expression { Expression }
+import ./formula { Formula }
 
 const digits = ascii_set("0123456789")
 
-pub fn parse(text: Str) -> Expression {
+pub fn parse(text: Str) -> Formula {
   var input = scan.new(text)
   expression = parse_product(edit input)
   if input.skip_to_token() is not none { fail input.error("expected * or ^") }
@@ -18,18 +18,18 @@ pub fn parse(text: Str) -> Expression {
   expression
 }
 
-fn parse_product(edit input: Scanner) -> Expression {
+fn parse_product(edit input: Scanner) -> Formula {
   var product = parse_tower(edit input)
   while input.eat_token("*") { product = :product(product, parse_tower(edit input)) }
   product
 }
 
-fn parse_tower(edit input: Scanner) -> Expression {
+fn parse_tower(edit input: Scanner) -> Formula {
   base = parse_operand(edit input)
   if input.eat_token("^") { :power(base, parse_tower(edit input)) } else { base }
 }
 
-fn parse_operand(edit input: Scanner) -> Expression {
+fn parse_operand(edit input: Scanner) -> Formula {
   if input.eat_token("(") {
     inner = parse_product(edit input)
     if not input.eat_token(")") { fail input.error("expected *, ^ or )") }

@@ -1,4 +1,4 @@
-fn number(n: u64) -> Expression { :number(Nat.from_u64(n)) }
+fn number(n: u64) -> Formula { :number(Nat.from_u64(n)) }
 
 test "a tower is worked out from the top" {
   expect parse("2^3^4") == :power(number(2), :power(number(3), number(4)))
@@ -39,20 +39,20 @@ test "anything else is refused, at the place where it goes wrong" {
   expect refusal("2×3") == "2: expected * or ^"
 }
 
-fn written(expression: Expression) -> Text {
-  match expression {
+fn written(formula: Formula) -> Text {
+  match formula {
     :number(n) => n.decimal()
     :product(left, right) => "({written(left)}*{written(right)})"
     :power(base, exponent) => "({written(base)}^{written(exponent)})"
   }
 }
 
-test "an expression reads back as it was written" (expression: Expression) {
-  expect parse(written(expression)) == expression
+test "an expression reads back as it was written" (formula: Formula) {
+  expect parse(written(formula)) == formula
 }
 
 // Reads an expression from the outside in, by splitting it at the operator that's worked out last.
-fn read_by_splitting(spaced: Str) -> Expression? {
+fn read_by_splitting(spaced: Str) -> Formula? {
   text = spaced.trim()
   if text.to_u64() is some(n) { return number(n) }
 
@@ -85,7 +85,7 @@ fn can_be_finished(start: Str) -> Bool {
 
 // Tries every text that begins with `start`, until it has gone wrong or is `longest` bytes long.
 fn try_every_text(start: Str, longest: Size) {
-  found: Expression? = parse(start) catch e {
+  found: Formula? = parse(start) catch e {
     if not can_be_finished(start) {
       expect e.offset == start.size - 1
       return
