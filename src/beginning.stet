@@ -31,7 +31,7 @@ pub fn find(
   max_exponent_digits: DigitCount,
 ) -> Beginning? {
   spec number = expression.value()
-  proved require count <= short_digits
+  proved require count <= short_digits and not expression.has_sum()
   claim if result is some(found) {
     found.digits == start_of(decimal(number), count)
       and if found.length is some(length) { length.value() == decimal(number).size }

@@ -2,10 +2,10 @@
 import big { Nat, power }
 import ./digits { DigitCount, end_of }
 import ./exact
-import ./expression { Expression }
+import ./expression { Expression, Sum }
 import ./laws
 import ./modulus { Modulus, powers_repeat, tens_leave_nothing }
-import ./naturals { is_one, nat, remainder }
+import ./naturals { is_one, nat, remainder, subtract }
 
 // An exponent with more bits than this is past the lead-in of any modulus's cycle.
 const small_exponent_bits = 64
@@ -34,9 +34,21 @@ fn residue(expression: Expression, modulus: Modulus) -> Nat {
 
   match expression {
     :number(number) => modulus.reduce(number)
+    :sum(sum) => residue_of_sum(sum, modulus)
     :product(left, right) => modulus.reduce(residue(left, modulus).mul(residue(right, modulus)))
     :power(base, exponent) => residue_of_power(base, exponent, modulus)
   }
+}
+
+fn residue_of_sum(sum: Sum, modulus: Modulus) -> Nat {
+  spec total = sum.operator.apply(sum.left.value(), sum.right.value())
+  claim result.value() == total % modulus.number.value()
+
+  left = residue(sum.left, modulus)
+  right = residue(sum.right, modulus)
+  modulus.reduce(
+    left.add(if sum.operator is :plus { right } else { subtract(modulus.number, right) })
+  )
 }
 
 fn residue_of_power(base: Expression, exponent: Expression, modulus: Modulus) -> Nat {

@@ -1,3 +1,4 @@
+import ./expression { Operator }
 import ./model { Sample, full_value, parse }
 
 type FewDigits = Int where 1 <= it <= 80
@@ -6,6 +7,21 @@ test "the last digits are those of the full number" (sample: Sample, count: FewD
   expression = sample.expression()
   value = full_value(expression) else return
   expect last_digits(expression, count) == value.decimal().last_bytes(count)
+}
+
+test "so are those of a sum or a difference, and of a power that has it as its exponent" (
+  a: Sample,
+  operator: Operator,
+  b: Sample,
+  count: FewDigits,
+) {
+  sum = model.sum_of(a, operator, b) else return
+  value = full_value(sum) else return
+  expect last_digits(sum, count) == value.decimal().last_bytes(count)
+  if value.bit_length() < 10 or value.bit_length() > 1000 { return }
+
+  expected = big.pow_mod(nat(12), value, nat(10).pow(count)) else panic("it's small")
+  expect last_digits(:power(parse("12"), sum), count) == expected.decimal().pad_start(count, '0')
 }
 
 test "shrinking an exponent changes no digit" (base: Sample, exponent: Sample, count: FewDigits) {

@@ -3,7 +3,7 @@ import big { Nat, power }
 import ./beginning
 import ./digits { DigitCount }
 import ./exact
-import ./expression { Expression }
+import ./expression { Expression, Sum }
 import ./factors { Power, least_tall, product_value }
 import ./interval { Exact, Interval }
 import ./laws
@@ -174,7 +174,63 @@ fn Effort.magnified_by(self, exponent: Nat) -> Effort {
   Effort { ..self, precision: digits.more(@precision, exponent.bit_length() / 3) }
 }
 
-pub fn of_product(product: Expression, effort: Effort) -> Estimate {
+pub fn of(expression: Expression, effort: Effort) -> Estimate {
+  claim result.value() == expression.value()
+
+  of_base(expression, nat(1), effort)
+}
+
+// Estimates an expression that will be raised to `outer`.
+fn of_base(expression: Expression, outer: Nat, effort: Effort) -> Estimate {
+  proved require outer.value() > 0
+  claim result.value() == expression.value()
+
+  if expression is :sum(sum) { return of_sum(sum, outer, effort) }
+
+  // The other factors are taken together, so that their twos and fives can pair up.
+  magnified = effort.magnified_by(outer)
+  others = of_product(expression.without_sums(), magnified)
+  sums = of_sums_in(expression, outer, effort) else return others
+  others.times(sums, magnified.precision)
+}
+
+fn of_sum(sum: Sum, outer: Nat, effort: Effort) -> Estimate {
+  spec total = Exact { value: sum.operator.apply(sum.left.value(), sum.right.value()) }
+  proved require outer.value() > 0
+  claim result.value() == total.value
+
+  left = of_base(sum.left, outer, effort)
+  right = of_base(sum.right, outer, effort)
+  if sum.operator is :plus { return left.plus(right) }
+
+  left.minus(right) else at_least(:zero, proof_only(total))
+}
+
+// Multiplies the sums among an expression's factors and their bases. Returns none for no sums.
+fn of_sums_in(expression: Expression, outer: Nat, effort: Effort) -> Estimate? {
+  proved require outer.value() > 0
+  claim (result?.value() else 1) == expression.sums_value()
+
+  match expression {
+    :number(_) => none
+    :sum(sum) => of_sum(sum, outer, effort)
+    :product(left, right) => {
+      first = of_sums_in(left, outer, effort) else return of_sums_in(right, outer, effort)
+      second = of_sums_in(right, outer, effort) else return first
+      first.times(second, effort.magnified_by(outer).precision)
+    }
+    :power(base, exponent) => {
+      // No digits are given under a tall exponent, so the base needs no more of them.
+      combined = factors.combined_exponent(outer, exponent, effort.max_exponent_digits) else nat(1)
+      if combined.is_zero() { return none }
+
+      (try of_sums_in(base, combined, effort)).raised(exponent, effort.magnified_by(outer))
+    }
+  }
+}
+
+fn of_product(product: Expression, effort: Effort) -> Estimate {
+  proved require not product.has_sum()
   claim result.value() == product.value()
 
   if product is :number(n) { return exactly(Sparse(n)) }

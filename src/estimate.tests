@@ -1,3 +1,4 @@
+import ./expression { Operator }
 import ./model { Sample, full_value, parse }
 
 // Almost nothing is exact with this, so that small numbers take the same paths as enormous ones.
@@ -22,6 +23,19 @@ test "the full numbers lie between the bounds" (a: Sample, b: Sample, precision:
   expect left.minus(right) is some(difference) and difference.has(x.sub(y))
   expect left.times(right, precision).has(x.mul(y))
   expect left.raised(parse("3"), rough(precision)).has(x.pow(3))
+}
+
+test "a sum is estimated as a factor and as a base" (
+  a: Sample,
+  operator: Operator,
+  b: Sample,
+  factor: Sample,
+  precision: FewDigits,
+) {
+  sum = model.sum_of(a, operator, b) else return
+  expression: Expression = :product(:power(:product(factor.expression(), sum), parse("3")), sum)
+  value = full_value(expression) else return
+  expect of(expression, rough(precision)).has(value.to_integer())
 }
 
 fn estimated(text: Str) -> Estimate { of_product(parse(text), rough(30)) }

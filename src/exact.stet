@@ -1,21 +1,22 @@
 // Works out an expression in full, if it's small enough.
 import big { Nat, power }
-import ./expression { Expression }
+import ./expression { Expression, Sum }
 import ./laws
-import ./naturals { is_one, nat, to_int }
+import ./naturals { is_one, nat, subtract, to_int }
 
 // An exponent with more bits than this is above any `max_bits`.
 const max_exponent_bits = 64
 
-// Returns the expression's value, or none if it has more than `max_bits` bits. No base on the way
-// has more than twice that many, and no exponent more than 128, so this is quick to give up on a
-// tower.
+// Returns the expression's value, or none if it has more than `max_bits` bits. Outside a sum, no
+// base on the way has more than twice that many, and no exponent more than 128, so this is quick to
+// give up on a tower.
 pub fn evaluate(expression: Expression, max_bits: Size) -> Nat? {
   require max_bits >= 1
   claim stands_for(result, expression.value(), max_bits)
 
   match expression {
     :number(number) => if_it_fits(number, max_bits)
+    :sum(sum) => evaluate_sum(sum, max_bits)
     :product(left, right) => evaluate_product(left, right, max_bits)
     :power(base, exponent) => evaluate_power(base, exponent, max_bits)
   }
@@ -28,6 +29,18 @@ pub spec fn stands_for(found: Nat?, value: Int, max_bits: Int) -> Bool {
   } else {
     value >= power(2, max_bits)
   }
+}
+
+fn evaluate_sum(sum: Sum, max_bits: Size) -> Nat? {
+  claim stands_for(result, sum.operator.apply(sum.left.value(), sum.right.value()), max_bits)
+
+  proof big.power_of_two_is_monotonic(min(max_bits, sum.least_bits), sum.least_bits)
+  if max_bits <= sum.least_bits { return none }
+
+  // Terms of any length could cancel, so there's no limit to put on them.
+  left = evaluate(sum.left, Size.largest()) else panic("a term fits in memory")
+  right = evaluate(sum.right, Size.largest()) else panic("a term fits in memory")
+  if_it_fits(if sum.operator is :plus { left.add(right) } else { subtract(left, right) }, max_bits)
 }
 
 fn evaluate_product(left: Expression, right: Expression, max_bits: Size) -> Nat? {

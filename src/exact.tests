@@ -1,3 +1,4 @@
+import ./expression { Operator }
 import ./model { Sample, full_value, parse }
 
 test "a value is found exactly when it fits" (sample: Sample, spare_bits: u8) {
@@ -6,6 +7,13 @@ test "a value is found exactly when it fits" (sample: Sample, spare_bits: u8) {
   bits = value.bit_length()
   expect evaluate(expression, max(bits, 1) + spare_bits) == value
   if bits > 1 { expect evaluate(expression, bits - 1) is none }
+}
+
+test "so is that of a sum or a difference" (a: Sample, operator: Operator, b: Sample) {
+  sum = model.sum_of(a, operator, b) else return
+  value = full_value(sum) else return
+  expect evaluate(sum, value.bit_length()) == value
+  if value.bit_length() > 1 { expect evaluate(sum, value.bit_length() - 1) is none }
 }
 
 test "a tower is given up on" {

@@ -1,10 +1,38 @@
-// Expressions of products and powers, and what they mean.
+// Expressions in which no subtraction goes below zero, and what they mean.
 import big { Nat, power }
 
 pub type Expression =
   | number(Nat)
+  | sum(Sum)
   | product(Expression, Expression)
   | power(base: Expression, exponent: Expression)
+
+pub type Operator = plus | minus
+
+pub spec fn Operator.apply(self, left: Int, right: Int) -> Int {
+  if self is :plus { left + right } else { left - right }
+}
+
+// A sum or a difference that's known to be long. Its terms can't show that, since they may cancel.
+pub type Sum {
+  pub readonly left: Expression,
+  pub readonly operator: Operator,
+  pub readonly right: Expression,
+  pub readonly least_bits: Size,
+}
+  claim @operator.apply(@left.value(), @right.value()) >= power(2, @least_bits)
+
+pub fn Sum.new(
+  take left: Expression,
+  operator: Operator,
+  take right: Expression,
+  least_bits: Size,
+) -> Sum {
+  proved require operator.apply(left.value(), right.value()) >= power(2, least_bits)
+  claim result.left == old left and result.operator == operator and result.right == old right
+
+  Sum { left, operator, right, least_bits }
+}
 
 // The full number, which only claims can afford to work out. 0^0 is 1.
 pub spec fn Expression.value(self) -> Int {
@@ -12,7 +40,42 @@ pub spec fn Expression.value(self) -> Int {
 
   match self {
     :number(number) => number.value()
+    :sum(sum) => sum.operator.apply(sum.left.value(), sum.right.value()).abs()
     :product(left, right) => left.value() * right.value()
     :power(base, exponent) => power(base.value(), exponent.value())
+  }
+}
+
+// Whether there's a sum among the factors and their bases. One in an exponent doesn't count.
+pub spec fn Expression.has_sum(self) -> Bool {
+  match self {
+    :number(_) => false
+    :sum(_) => true
+    :product(left, right) => left.has_sum() or right.has_sum()
+    :power(base, _) => base.has_sum()
+  }
+}
+
+// Puts a 1 in place of each of those sums.
+pub fn Expression.without_sums(self) -> Expression {
+  claim not result.has_sum() and result.value() * @sums_value() == @value()
+
+  match self {
+    :number(number) => :number(number)
+    :sum(_) => :number(Nat.from_u64(1))
+    :product(left, right) => :product(left.without_sums(), right.without_sums())
+    :power(base, exponent) => :power(base.without_sums(), copy exponent)
+  }
+}
+
+// What those sums multiply the rest by.
+pub spec fn Expression.sums_value(self) -> Int {
+  claim result >= 1
+
+  match self {
+    :number(_) => 1
+    :sum(_) => max(@value(), 1)
+    :product(left, right) => left.sums_value() * right.sums_value()
+    :power(base, exponent) => power(base.sums_value(), exponent.value())
   }
 }

@@ -33,6 +33,8 @@ pub spec fn zeros_at_end(n: Int) -> Int {
 pub spec fn is_tall(expression: Expression, outer: Int, max_exponent_digits: Int) -> Bool {
   match expression {
     :number(_) => false
+    :sum(sum) => is_tall(sum.left, outer, max_exponent_digits)
+      or is_tall(sum.right, outer, max_exponent_digits)
     :product(left, right) =>
       is_tall(left, outer, max_exponent_digits) or is_tall(right, outer, max_exponent_digits)
     :power(base, exponent) => outer * exponent.value() >= power(10, max_exponent_digits)
@@ -47,7 +49,7 @@ pub spec fn least_tall(max_exponent_digits: Int) -> Int { power(2, power(10, max
 // there is one, unless all that's raised to it makes a power of ten.
 pub fn factor(expression: Expression, max_exponent_digits: DigitCount) -> Factors? {
   spec number = expression.value()
-  proved require number > 0
+  proved require number > 0 and not expression.has_sum()
   claim if result is some(found) {
     number == product_value(found.core) * power(10, zeros_at_end(number))
       and product_value(found.core) % 10 != 0
@@ -116,6 +118,7 @@ const ground = 0  // This group is under no tall exponent.
 fn Groups.collect(edit self, expression: Expression, outer: Nat, group: GroupIndex) {
   require group < @products.size
   proved require outer.value() == 0 or expression.value() > 0
+  proved require not expression.has_sum()
   claim @keeps_groups_of(old self)
   claim @value()
     == (old self).value() * power(expression.value(), outer.value() * (old @heights)[group].value)
@@ -139,6 +142,7 @@ fn Groups.collect(edit self, expression: Expression, outer: Nat, group: GroupInd
         before.size,
       )
     }
+    :sum(_) => panic("a sum has been set aside")
     :product(left, right) => {
       proof laws.bases_multiply(left.value(), right.value(), raised_to)
       @collect(left, outer, group)

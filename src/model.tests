@@ -1,6 +1,6 @@
 // Small expressions for generated tests, and their full values by plain arithmetic.
 import big { Nat }
-import ./expression { Expression }
+import ./expression { Expression, Operator, Sum }
 import ./parser
 import ./settle { settle }
 
@@ -37,6 +37,10 @@ pub fn Sample.expression(self) -> Expression {
 pub fn full_value(expression: Expression) -> Nat? {
   match expression {
     :number(n) => n
+    :sum(sum) => {
+      (left, right) = (try full_value(sum.left), try full_value(sum.right))
+      if sum.operator is :plus { left.add(right) } else { left.checked_sub(right) }
+    }
     :product(left, right) => (try full_value(left)).mul(try full_value(right))
     :power(base, exponent) => {
       base_value = try full_value(base)
@@ -45,4 +49,13 @@ pub fn full_value(expression: Expression) -> Nat? {
       base_value.pow(Int(times))
     }
   }
+}
+
+// Joins two samples into a sum or a difference, if that's positive.
+pub fn sum_of(a: Sample, operator: Operator, b: Sample) -> Expression? {
+  (left, right) = (try full_value(a.expression()), try full_value(b.expression()))
+  total = if operator is :plus { left.add(right) } else { try left.checked_sub(right) }
+  if total.is_zero() { return none }
+
+  :sum(Sum(a.expression(), operator, b.expression(), total.bit_length() - 1))
 }
