@@ -7,8 +7,14 @@ import ./expression { Expression, Sum }
 import ./factors { Power, least_tall, product_value }
 import ./interval { Exact, Interval }
 import ./laws
-import ./naturals { nat }
+import ./naturals { nat, to_int }
 import ./sparse { Sparse }
+
+// A number with no more digits than this is *short*, and its sums are exact whatever cancels.
+pub const short_digits = 1_000_000
+
+// Under a lower limit than this, a tall tower might not outweigh a short number.
+pub const lowest_limit = 20
 
 // Up to this many bits, an exponent is quicker to raise to by squaring than by logarithms.
 const most_squarings = 64
@@ -22,6 +28,19 @@ pub data Effort {
   // a term is exact if it has this many, leaving out the zeros at its end
   short_digits: DigitCount,
   max_exponent_digits: DigitCount,
+}
+
+// For an answer that shows up to `shown_digits` at one end.
+pub fn Effort.new(
+  precision: DigitCount,
+  shown_digits: DigitCount,
+  max_exponent_digits: DigitCount,
+) -> Effort {
+  Effort {
+    precision,
+    short_digits: max(shown_digits, short_digits),
+    max_exponent_digits: max(max_exponent_digits, lowest_limit),
+  }
 }
 
 pub type Estimate = within(Interval) | tens(Tens) | at_least(Floor)
@@ -68,6 +87,17 @@ pub fn Estimate.low(self) -> Sparse {
     :tens(tens) => Sparse(nat(1), tens.least_zeros).plus(tens.rest.low)
     :at_least(floor) => floor.low
   }
+}
+
+// The number is at least two to this power. Returns none if it may not be positive.
+pub fn Estimate.least_bits(self) -> Size? {
+  claim if result is some(bits) { power(2, bits) <= @value() }
+
+  low = @low()
+  if low.sign() <= 0 { return none }
+
+  bits = low.least_tens().mul(nat(3))
+  if bits.compare(nat(Size.largest())) < 0 { to_int(bits) } else { Size.largest() }
 }
 
 pub fn Estimate.is_surely_below(self, n: Sparse) -> Bool {

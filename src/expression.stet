@@ -56,6 +56,17 @@ pub spec fn Expression.has_sum(self) -> Bool {
   }
 }
 
+pub fn Expression.holds_a_sum(self) -> Bool {
+  claim result == @has_sum()
+
+  match self {
+    :number(_) => false
+    :sum(_) => true
+    :product(left, right) => left.holds_a_sum() or right.holds_a_sum()
+    :power(base, _) => base.holds_a_sum()
+  }
+}
+
 // Puts a 1 in place of each of those sums.
 pub fn Expression.without_sums(self) -> Expression {
   claim not result.has_sum() and result.value() * @sums_value() == @value()
@@ -77,5 +88,17 @@ pub spec fn Expression.sums_value(self) -> Int {
     :sum(_) => max(@value(), 1)
     :product(left, right) => left.sums_value() * right.sums_value()
     :power(base, exponent) => power(base.sums_value(), exponent.value())
+  }
+}
+
+// The highest exponent, once nested ones are multiplied together. It's 0 if there are none.
+pub spec fn Expression.highest_exponent(self) -> Int {
+  claim result >= 0
+
+  match self {
+    :number(_) => 0
+    :sum(sum) => max(sum.left.highest_exponent(), sum.right.highest_exponent())
+    :product(left, right) => max(left.highest_exponent(), right.highest_exponent())
+    :power(base, exponent) => exponent.value() * max(base.highest_exponent(), 1)
   }
 }

@@ -1,7 +1,7 @@
 // ends [OPTIONS] EXPRESSION
 //
 // Exits with 0 if it gave what can be established, even for a tower that's too tall, and with 2 for
-// a bad expression or option.
+// a bad expression or option, or a subtraction that may go below zero.
 import cli
 import io
 import system
@@ -9,11 +9,10 @@ import ./answer
 import ./digits { DigitCount }
 import ./parser
 import ./report
-import ./settle { settle }
 
 // Gives the length, first digits and last digits of a number that's too large to write out.
 data Options {
-  expression: Text,  // whole numbers with *, ^ and parentheses, as in '3 * 7^10^12'
+  expression: Text,  // whole numbers with +, -, *, ^ and parentheses, as in '3 * 7^10^12 - 1'
   first: DigitCount = 20,  // how many first digits to give
   last: DigitCount = 20,  // how many last digits to give
   full_length: Bool,  // give every digit of a length that is itself very long
@@ -33,7 +32,7 @@ fn main() -> u8 {
   claim before Console.print(text) {
     any cli.read<Options>(_, _, _, _, _) returned options {
       any parser.parse(source) returned formula {
-        source == options.expression and answer.is_right(text, settle(formula), report.Request {
+        source == options.expression and answer.is_right(text, formula, report.Request {
           first: options.first,
           last: options.last,
           full_length: options.full_length,
@@ -43,13 +42,12 @@ fn main() -> u8 {
     }
   }
 
-  // It never exits without an answer to an expression that it could read, unless it crashes.
-  claim after parser.parse(_) returned _ { Console.print called }
+  // Only a `-` can leave an expression that it could read without an answer, unless it crashes.
+  claim after parser.parse(_) returned formula { formula.has_minus() or Console.print called }
 
   options = cli.read<Options>("ends") catch e { return cli.report(e) }
   formula = parser.parse(options.expression) catch e {
-    position = options.expression[..e.offset].char_count() + 1
-    return io.report(2, "ends: character {position}: {system.unquoted_line(e.message)}")
+    return refuse(options.expression, e.offset, e.message)
   }
 
   request = report.Request {
@@ -59,6 +57,19 @@ fn main() -> u8 {
     max_exponent_digits: options.max_exponent_digits,
   }
 
-  Console.print(report.describe(settle(formula), request))
+  text = report.describe(formula, request) catch e {
+    return match e {
+      :negative(offset) => refuse(options.expression, offset, "the result is negative")
+      :unclear(offset) =>
+        refuse(options.expression, offset, "can't tell which side is larger, or by how much")
+    }
+  }
+
+  Console.print(text)
   0
+}
+
+fn refuse(source: Str, offset: Size, reason: Str) -> u8 {
+  position = source[..offset].char_count() + 1
+  io.report(2, "ends: character {position}: {system.unquoted_line(reason)}")
 }

@@ -66,10 +66,36 @@ test "a tower that's too tall for the highest limit is given up on at once" with
   })
 }
 
+test "a short sum acts as its value written out would" with scenarios {
+  with_tool(() => {
+    expect run_command("2^3-1") == answer("1 digit", "7", "7")
+    expect run_command("10-3-2") == answer("1 digit", "5", "5")
+    expect run_command("10^10^12+2*3^2-10^10^12-5") == answer("2 digits", "13", "13")
+    expect run_command("(7+3)^9^9^9^9") == run_command("10^9^9^9^9")
+    for limit in [29, 30] {
+      option = "--max-exponent-digits {limit}"
+      expect run_command("7^(10^30-1) {option}") == run_command("7^{"9".repeat(30)} {option}")
+    }
+  })
+}
+
+fn refusal(message: Str) -> CommandResult {
+  CommandResult { exit_code: 2, stderr: "ends: {message}\n" }
+}
+
+test "a subtraction is refused if it goes below zero, or if that can't be told" with scenarios {
+  with_tool(() => {
+    expect run_command("3-5+10") == refusal("character 2: the result is negative")
+    expect run_command("2^10^12-3^10^12+5^10^12") == refusal("character 8: the result is negative")
+    expect run_command("9^9^9^9-8^8^8^8")
+      == refusal("character 8: can't tell which side is larger, or by how much")
+  })
+}
+
 test "a bad expression or option is refused" with scenarios {
   with_tool(() => {
-    expect run_command("2+3")
-      == CommandResult { exit_code: 2, stderr: "ends: character 2: expected * or ^\n" }
+    expect run_command("2/3")
+      == CommandResult { exit_code: 2, stderr: "ends: character 2: expected +, -, * or ^\n" }
     for arguments in ["", "2 3", "-2", "2 --first 0", "2 --last -1", "2 --last 1000000000001"] {
       result = run_command(arguments)
       expect result.exit_code == 2 and result.stdout == ""

@@ -18,7 +18,7 @@ pub type Sample =
   | power(Sample, Sample)
   | modest_power(Sample, u8)
 
-pub fn parse(text: Str) -> Expression { settle(parser.parse(text)) }
+pub fn parse(text: Str) -> Expression { settle(parser.parse(text), 20, 1_000_000) }
 
 fn number(n: u64) -> Expression { :number(Nat.from_u64(n)) }
 

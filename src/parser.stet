@@ -1,8 +1,9 @@
 // Reads an expression from text.
 //
+//     sum     = product { ("+" | "-") product }
 //     product = tower { "*" tower }
 //     tower   = operand [ "^" tower ]
-//     operand = digits | "(" product ")"
+//     operand = digits | "(" sum ")"
 import big { Nat }
 import scan { Scanner }
 import system
@@ -12,10 +13,21 @@ const digits = ascii_set("0123456789")
 
 pub fn parse(text: Str) -> Formula {
   var input = scan.new(text)
-  expression = parse_product(edit input)
-  if input.skip_to_token() is not none { fail input.error("expected * or ^") }
+  formula = parse_sum(edit input)
+  if input.skip_to_token() is not none { fail input.error("expected +, -, * or ^") }
 
-  expression
+  formula
+}
+
+fn parse_sum(edit input: Scanner) -> Formula {
+  var sum = parse_product(edit input)
+  while input.eat_token("+") or input.eat_token("-") {
+    offset = input.offset() - 1
+    term = parse_product(edit input)
+    sum = if input.text[offset] == '+' { :sum(sum, term) } else { :difference(sum, term, offset) }
+  }
+
+  sum
 }
 
 fn parse_product(edit input: Scanner) -> Formula {
@@ -31,8 +43,8 @@ fn parse_tower(edit input: Scanner) -> Formula {
 
 fn parse_operand(edit input: Scanner) -> Formula {
   if input.eat_token("(") {
-    inner = parse_product(edit input)
-    if not input.eat_token(")") { fail input.error("expected *, ^ or )") }
+    inner = parse_sum(edit input)
+    if not input.eat_token(")") { fail input.error("expected +, -, *, ^ or )") }
     return inner
   }
 

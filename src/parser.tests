@@ -11,6 +11,13 @@ test "powers come before products" {
   expect parse("2^(3*4)") == :power(number(2), :product(number(3), number(4)))
 }
 
+test "sums and differences come after products, and go from left to right" {
+  expect parse("2^3-1") == :difference(:power(number(2), number(3)), number(1), 3)
+  expect parse("1+2*3") == :sum(number(1), :product(number(2), number(3)))
+  expect parse("10-3 - 2") == :difference(:difference(number(10), number(3), 2), number(2), 5)
+  expect parse("5-3+1") == :sum(:difference(number(5), number(3), 1), number(1))
+}
+
 test "spaces and leading zeros change nothing" {
   expect parse(" ( 007 ^\t2 ) * 3\n") == parse("7^2*3")
 }
@@ -30,47 +37,58 @@ test "anything else is refused, at the place where it goes wrong" {
   expect refusal("2^-1") == "3: expected a whole number or ("
   expect refusal("2^^3") == "3: expected a whole number or ("
   expect refusal("()") == "2: expected a whole number or ("
-  expect refusal("(2*3") == "5: expected *, ^ or )"
-  expect refusal("2)") == "2: expected * or ^"
-  expect refusal("2+3") == "2: expected * or ^"
-  expect refusal("1.5") == "2: expected * or ^"
-  expect refusal("1 000") == "3: expected * or ^"
-  expect refusal("2(3)") == "2: expected * or ^"
-  expect refusal("2×3") == "2: expected * or ^"
+  expect refusal("(2*3") == "5: expected +, -, *, ^ or )"
+  expect refusal("2)") == "2: expected +, -, * or ^"
+  expect refusal("3--2") == "3: expected a whole number or ("
+  expect refusal("+2") == "1: expected a whole number or ("
+  expect refusal("2+") == "3: expected a whole number or ("
+  expect refusal("1.5") == "2: expected +, -, * or ^"
+  expect refusal("1 000") == "3: expected +, -, * or ^"
+  expect refusal("2(3)") == "2: expected +, -, * or ^"
+  expect refusal("2×3") == "2: expected +, -, * or ^"
 }
 
 fn written(formula: Formula) -> Text {
   match formula {
     :number(n) => n.decimal()
+    :sum(left, right) => "({written(left)}+{written(right)})"
+    :difference(left, right, _) => "({written(left)}-{written(right)})"
     :product(left, right) => "({written(left)}*{written(right)})"
     :power(base, exponent) => "({written(base)}^{written(exponent)})"
   }
 }
 
 test "an expression reads back as it was written" (formula: Formula) {
-  expect parse(written(formula)) == formula
+  // Brackets make the text unique to the formula, apart from its offsets, which were drawn at
+  // random.
+  expect written(parse(written(formula))) == written(formula)
 }
 
 // Reads an expression from the outside in, by splitting it at the operator that's worked out last.
-fn read_by_splitting(spaced: Str) -> Formula? {
+fn read_by_splitting(spaced: Str, spaced_offset: Size = 0) -> Formula? {
   text = spaced.trim()
+  offset = spaced_offset + spaced.size - spaced.trim_start().size
   if text.to_u64() is some(n) { return number(n) }
 
-  if outside_brackets(text, '*').last() is some(at) {
-    return :product(try read_by_splitting(text[..at]), try read_by_splitting(text[at + 1..]))
-  }
+  at = outside_brackets(text, "+-").last()
+    else outside_brackets(text, "*").last()
+    else outside_brackets(text, "^").first()
+    else return read_by_splitting(try (try text.strip_prefix("(")).strip_suffix(")"), offset + 1)
 
-  if outside_brackets(text, '^').first() is some(at) {
-    return :power(try read_by_splitting(text[..at]), try read_by_splitting(text[at + 1..]))
+  left = try read_by_splitting(text[..at], offset)
+  right = try read_by_splitting(text[at + 1..], offset + at + 1)
+  match text[at] {
+    '+' => :sum(left, right)
+    '-' => :difference(left, right, offset + at)
+    '*' => :product(left, right)
+    else => :power(left, right)
   }
-
-  read_by_splitting(try (try text.strip_prefix("(")).strip_suffix(")"))
 }
 
-fn outside_brackets(text: Str, operator: u8) -> List<Int> {
+fn outside_brackets(text: Str, operators: Str) -> List<Int> {
   var positions = List<Int>()
   for at, byte in text.bytes {
-    if byte == operator and open_brackets(text[..at]) == 0 { positions.push(at) }
+    if operators.bytes.has(byte) and open_brackets(text[..at]) == 0 { positions.push(at) }
   }
 
   positions
@@ -99,7 +117,7 @@ fn try_every_text(start: Str, longest: Size) {
   if start.size == longest { return }
 
   // A digit shows its position, so that no two operands are alike.
-  for next in ["{start.size}"[..], "*", "^", "(", ")", " ", "-"] {
+  for next in ["{start.size}"[..], "+", "-", "*", "^", "(", ")", " "] {
     try_every_text(start + next, longest)
   }
 }

@@ -6,7 +6,9 @@ import ./digits { DigitCount }
 import ./ending
 import ./exact
 import ./expression { Expression }
+import ./formula { Formula }
 import ./naturals { is_one }
+import ./settle { settle }
 
 // A length can itself run to pages. Past this many digits, only its two ends are shown.
 const longest_length = 50
@@ -19,9 +21,12 @@ pub data Request {
   full_length: Bool,
 }
 
-pub fn describe(expression: Expression, request: Request) -> Text {
-  claim answer.is_right(result, expression, request)
+pub fn describe(formula: Formula, request: Request) -> Text {
+  claim if succeeds { answer.is_right(result, formula, request) }
+  claim if fails :negative(offset) { formula.first_negative() == offset }
+  claim if fails { formula.has_minus() }
 
+  expression = settle(formula, max(request.first, request.last), request.max_exponent_digits)
   proof digits.length_is_set_by_powers(expression.value(), max(request.first, request.last))
   (length, first) = describe_beginning(expression, request)
   last = gap(expression, request.last) + ending.last_digits(expression, request.last)
@@ -29,6 +34,8 @@ pub fn describe(expression: Expression, request: Request) -> Text {
 }
 
 fn describe_beginning(expression: Expression, request: Request) -> (Text, Text) {
+  if expression.holds_a_sum() { return ("unknown", "unknown, as it's too close to call") }
+
   short_digits = max(request.first, request.last)
   found = beginning.find(expression, request.first, short_digits, request.max_exponent_digits)
     else return ("unknown", too_tall(request))

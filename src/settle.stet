@@ -1,13 +1,182 @@
-// Turns a formula into an expression that has the same value.
-import ./expression { Expression }
+// Turns a formula into an expression, by checking that no subtraction goes below zero. A sum or
+// difference that's short is written out as a number, and any other is shown to be long.
+import big { Nat, power }
+import ./digits { DigitCount }
+import ./estimate { Effort, Estimate }
+import ./expression { Expression, Operator, Sum }
 import ./formula { Formula }
+import ./laws
+import ./naturals { nat }
+import ./sparse { Sparse }
 
-pub fn settle(formula: Formula) -> Expression {
-  claim result.value() == formula.value()
+// Most subtractions are settled by their first few digits. The last try sees past 1,000 that
+// cancel.
+const first_precision = 40
+const last_precision = 1100
+
+// Each case has the byte offset of the `-` that's refused.
+pub type Refusal = negative(Size) | unclear(Size)
+
+// How hard one pass through the formula tries.
+type Pass {
+  effort: Effort,
+  is_quick: Bool,
+  exponent_digits: DigitCount,  // An exponent with this many digits will have to be written out.
+}
+
+// Any sum that's left is too long to be shown whole in `shown_digits`.
+pub fn settle(
+  formula: Formula,
+  shown_digits: DigitCount,
+  max_exponent_digits: DigitCount,
+) -> Expression {
+  claim if succeeds { means_the_same(result, formula) }
+  claim if fails :negative(offset) { formula.first_negative() == offset }
+  claim if fails { formula.has_minus() }
+
+  // The quick pass takes any long exponent for tall, which is all that 7^7^7^7 - 1 needs.
+  rough = Effort(first_precision, shown_digits, max_exponent_digits)
+  quick = Effort { ..rough, max_exponent_digits: estimate.lowest_limit }
+  pass = Pass { effort: rough, is_quick: false, exponent_digits: max_exponent_digits }
+  if if_clear(formula, Pass { ..pass, effort: quick, is_quick: true }) is some(found) {
+    return found
+  }
+
+  if if_clear(formula, pass) is some(found) { return found }
+
+  fine = Effort { ..rough, precision: last_precision }
+  settle_part(formula, Pass { ..pass, effort: fine }).expression()
+}
+
+pub spec fn means_the_same(expression: Expression, formula: Formula) -> Bool {
+  formula.first_negative() is none
+    and expression.value() == formula.value()
+    and expression.highest_exponent() <= formula.highest_exponent()
+    and (formula.has_sum() or not expression.has_sum())
+}
+
+fn if_clear(formula: Formula, pass: Pass) -> Expression? {
+  claim if succeeds and result is some(found) { means_the_same(found, formula) }
+  claim if fails :negative(offset) { formula.first_negative() == offset }
+  claim if fails { formula.has_minus() }
+
+  settle_part(formula, pass).expression() catch :unclear(_) { none }
+}
+
+// A settled part of the formula. Its estimate is kept, or a row of n terms would take n^2 of them.
+type Part = plain(Expression) | short(Sparse) | long(Expression, Estimate)
+
+spec fn Part.stands_for(self, formula: Formula) -> Bool {
+  match self {
+    :plain(expression) => means_the_same(expression, formula)
+    :short(n) => formula.first_negative() is none
+      and n.value() == formula.value() >= 0
+      and formula.highest_exponent() >= 0
+    :long(expression, size) =>
+      means_the_same(expression, formula) and size.value() == formula.value()
+  }
+}
+
+fn Part.expression(take self) -> Expression {
+  match take self {
+    :plain(expression) | :long(expression, _) => expression
+    :short(n) => :number(n.without_last(nat(0)))
+  }
+}
+
+fn Part.estimate(self, effort: Effort) -> Estimate {
+  match self {
+    :plain(expression) => estimate.of(expression, effort)
+    :short(n) => estimate.exactly(n)
+    :long(_, size) => size
+  }
+}
+
+fn settle_part(formula: Formula, pass: Pass) -> Part {
+  claim if succeeds { result.stands_for(formula) }
+  claim if fails :negative(offset) { formula.first_negative() == offset }
+  claim if fails { formula.has_minus() }
 
   match formula {
-    :number(n) => :number(n)
-    :product(left, right) => :product(settle(left), settle(right))
-    :power(base, exponent) => :power(settle(base), settle(exponent))
+    :number(n) => :plain(:number(n))
+    :sum(left, right) => add(settle_part(left, pass), settle_part(right, pass), pass.effort)
+    :difference(left, right, offset) =>
+      subtract(settle_part(left, pass), settle_part(right, pass), offset, pass.effort)
+    :product(left, right) =>
+      multiply(settle_part(left, pass), settle_part(right, pass), pass.effort)
+    :power(base, exponent) =>
+      raise(settle_part(base, pass), settle_part(exponent, pass.for_exponent()).expression(), pass)
   }
+}
+
+fn Pass.for_exponent(self) -> Pass {
+  Pass {
+    effort: Effort { ..@effort, short_digits: max(@exponent_digits, estimate.short_digits) },
+    is_quick: @is_quick,
+    exponent_digits: @effort.max_exponent_digits,
+  }
+}
+
+fn add(take left: Part, take right: Part, effort: Effort) -> Part {
+  size = left.estimate(effort).plus(right.estimate(effort))
+  if short_value(size, effort) is some(n) { return :short(n) }
+
+  bits = size.least_bits() else panic("a sum that may be zero is known exactly")
+  :long(:sum(Sum(left.expression(), :plus, right.expression(), bits)), size)
+}
+
+fn subtract(take left: Part, take right: Part, offset: Size, effort: Effort) -> Part {
+  (left_size, right_size) = (left.estimate(effort), right.estimate(effort))
+  if left_size.minus(right_size) is some(size) {
+    if short_value(size, effort) is some(n) { return :short(n) }
+    if size.least_bits() is some(bits) and is_long(bits, effort) {
+      return :long(:sum(Sum(left.expression(), :minus, right.expression(), bits)), size)
+    }
+  }
+
+  if left_size.is_surely_below(right_size.low()) { fail Refusal.negative(offset) }
+  if left.expression() == right.expression() { return :short(:zero) }
+
+  fail Refusal.unclear(offset)
+}
+
+fn multiply(take left: Part, take right: Part, effort: Effort) -> Part {
+  if left is not :long(_, _) and right is not :long(_, _) {
+    return :plain(:product(left.expression(), right.expression()))
+  }
+
+  size = left.estimate(effort).times(right.estimate(effort), effort.precision)
+  if short_value(size, effort) is some(n) { return :short(n) }
+
+  :long(:product(left.expression(), right.expression()), size)
+}
+
+fn raise(take base: Part, take exponent: Expression, pass: Pass) -> Part {
+  if base is not :long(_, _) { return :plain(:power(base.expression(), exponent)) }
+
+  // The base's estimate lacks the digits that its exponent calls for, so a later pass starts again.
+  rough: Estimate? = if pass.is_quick {
+    base.estimate(pass.effort).raised(exponent, pass.effort)
+  } else {
+    none
+  }
+
+  raised: Expression = :power(base.expression(), exponent)
+  size = rough else estimate.of(raised, pass.effort)
+  if short_value(size, pass.effort) is some(n) { :short(n) } else { :long(raised, size) }
+}
+
+// Returns the number if it's known exactly, and is neither negative nor plainly long.
+fn short_value(size: Estimate, effort: Effort) -> Sparse? {
+  claim if result is some(n) { n.value() == size.value() >= 0 }
+
+  :within(bounds) = size else return none
+  if bounds.low.sign() < 0 { return none }
+  if size.least_bits() is some(bits) and is_long(bits, effort) { return none }
+
+  bounds.known()
+}
+
+fn is_long(least_bits: Size, effort: Effort) -> Bool {
+  least_bits >= digits.enough_bits(effort.short_digits)
 }

@@ -13,11 +13,12 @@ expect_answer() {
 repeat() { awk -v text="$1" -v count="$2" 'BEGIN { while (count--) printf "%s", text }'; }
 
 "$PROGRAM" --help | grep -q usage
+"$PROGRAM" --help | grep -qF '+, -, *, ^'
 
 code=0
-"$PROGRAM" '2 + 3' 2> err || code=$?
+"$PROGRAM" '2 / 3' 2> err || code=$?
 test "$code" = 2
-test "$(cat err)" = 'ends: character 3: expected * or ^'
+test "$(cat err)" = 'ends: character 3: expected +, -, * or ^'
 
 # The exponent here has 695,975 digits, which is close to the default limit.
 expect_answer \
