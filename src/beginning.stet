@@ -41,9 +41,7 @@ pub fn find(
   claim (factors.is_tall(expression, 1, max_exponent_digits) and number >= power(10, short_digits))
     or (result is some(found) and found.length is not none)
 
-  if written_out(expression, count, short_digits) is some(short) {
-    return Beginning { digits: short.digits, length: short.length }
-  }
+  if of_short(expression, count, short_digits) is some(short) { return short }
 
   proof laws.power_grows(10, count, 10, short_digits)
   found = try factors.factor(expression, max_exponent_digits)
@@ -53,6 +51,21 @@ pub fn find(
   // The number is longer than `count`, so if its core isn't, then zeros make up the rest.
   proof zeros_make_up_the_rest(product_value(found.core), factors.zeros_at_end(number), count)
   Beginning { digits: core.digits.pad_end(count, '0'), length: found.zeros?.add(core.length) }
+}
+
+// Returns none unless the number is short enough to write out.
+pub fn of_short(expression: Expression, count: DigitCount, short_digits: DigitCount) -> Beginning? {
+  spec number = expression.value()
+  claim if result is some(found) {
+    found.digits == start_of(decimal(number), count)
+      and found.length is some(length)
+      and length.value() == decimal(number).size
+  } else {
+    number >= power(10, short_digits)
+  }
+
+  short = try written_out(expression, count, short_digits)
+  Beginning { digits: short.digits, length: short.length }
 }
 
 // The beginning of a number whose length is known.

@@ -54,6 +54,8 @@ pub type Tens {
 }
   claim @lead.value() >= 1 and @zeros.value >= @least_zeros.value()
 
+pub spec fn Tens.value(self) -> Int { @lead.value() * power(10, @zeros.value) + @rest.value() }
+
 // A number that's too tall for an upper bound.
 pub type Floor { low: Sparse, exact: ProofOnly<Exact> }
   claim @low.value() <= @exact.value
@@ -61,7 +63,7 @@ pub type Floor { low: Sparse, exact: ProofOnly<Exact> }
 pub spec fn Estimate.value(self) -> Int {
   match self {
     :within(bounds) => bounds.value()
-    :tens(tens) => tens.lead.value() * power(10, tens.zeros.value) + tens.rest.value()
+    :tens(tens) => tens.value()
     :at_least(floor) => floor.exact.value
   }
 }

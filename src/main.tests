@@ -79,6 +79,31 @@ test "a short sum acts as its value written out would" with scenarios {
   })
 }
 
+test "record primes, and other long sums" with scenarios {
+  with_tool(() => {
+    expect run_command("2^136279841-1")
+      == answer("41,024,320 digits", "88169432750383326555...", "...55076706219486871551")
+    expect run_command("2^(136279841-1)*(2^136279841-1)")
+      == answer("82,048,640 digits", "38869244357621839661...", "...38972750732330008576")
+    expect run_command("10^1888529-10^944264-1")
+      == answer("1,888,529 digits", "99999999999999999999...", "...99999999999999999999")
+    expect run_command("3^10^12-2^1584962500721")
+      == answer("477,121,254,719 digits", "47162478140917751423...", "...95537010074615758849")
+  })
+}
+
+test "a sum says what it can if it's too tall or too close to call" with scenarios {
+  with_tool(() => {
+    too_tall = "unknown, as the tower is too tall (an exponent has more than 1,000,000 digits)"
+    too_close = "unknown, as it's too close to call"
+    expect run_command("3*10^10^10^10-1 -f 5 -l 5") == answer(too_tall, "29999...", "...99999")
+    expect run_command("9^9^9^9-45865290 --last 10") == answer("unknown", too_tall, "...0999999999")
+    expect run_command("10^10^12+7^10^12-7^10^12 -l 3") == answer("unknown", too_close, "...000")
+    expect run_command("2*10^10^12+7^10^12-7^10^12 -l 3")
+      == answer("1,000,000,000,001 digits", too_close, "...000")
+  })
+}
+
 fn refusal(message: Str) -> CommandResult {
   CommandResult { exit_code: 2, stderr: "ends: {message}\n" }
 }

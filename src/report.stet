@@ -1,7 +1,6 @@
 // Words all that can be established about a number.
 import big { Nat }
 import ./answer
-import ./beginning
 import ./digits { DigitCount }
 import ./ending
 import ./exact
@@ -9,10 +8,13 @@ import ./expression { Expression }
 import ./formula { Formula }
 import ./naturals { is_one }
 import ./settle { settle }
+import ./sums
 
 // A length can itself run to pages. Past this many digits, only its two ends are shown.
 const longest_length = 50
 const length_end_digits = 20
+
+const too_close = "unknown, as it's too close to call"
 
 pub data Request {
   first: DigitCount,
@@ -34,15 +36,17 @@ pub fn describe(formula: Formula, request: Request) -> Text {
 }
 
 fn describe_beginning(expression: Expression, request: Request) -> (Text, Text) {
-  if expression.holds_a_sum() { return ("unknown", "unknown, as it's too close to call") }
-
   short_digits = max(request.first, request.last)
-  found = beginning.find(expression, request.first, short_digits, request.max_exponent_digits)
-    else return ("unknown", too_tall(request))
-
-  first = found.digits + gap(expression, request.first)
-  length = found.length else return (too_tall(request), first)
-  (describe_length(length, request.full_length), first)
+  match sums.find(expression, request.first, short_digits, request.max_exponent_digits) {
+    :found(found) => {
+      first = found.digits + gap(expression, request.first)
+      length = found.length else return (too_tall(request), first)
+      (describe_length(length, request.full_length), first)
+    }
+    :too_tall => ("unknown", too_tall(request))
+    :too_close(some(length)) => (describe_length(length, request.full_length), too_close)
+    :too_close(none) => ("unknown", too_close)
+  }
 }
 
 fn too_tall(request: Request) -> Text {

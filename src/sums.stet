@@ -1,0 +1,123 @@
+// Finds the length and first digits of an expression that has long sums, from bounds on its size.
+import big { Nat, power }
+import ./beginning { Beginning }
+import ./digits { DigitCount, is_cut, start_of }
+import ./estimate { Effort, Estimate, Tens }
+import ./expression { Expression }
+import ./height
+import ./interval { Exact, Interval }
+import ./laws
+import ./naturals { nat }
+import ./sparse { Sparse }
+
+// The second try allows for 1,000 digits that cancel, and then for 1,000 zeros or nines.
+const spare_digits = [20, 2100]
+
+pub type Finding = found(Beginning) | too_tall | too_close(length: Nat?)
+
+// This is `beginning.find` for any expression.
+pub fn find(
+  expression: Expression,
+  count: DigitCount,
+  short_digits: DigitCount,
+  max_exponent_digits: DigitCount,
+) -> Finding {
+  spec number = expression.value()
+  spec is_long = number >= power(10, short_digits)
+  spec is_tall = is_long and expression.highest_exponent() >= power(10, max_exponent_digits)
+  proved require count <= short_digits
+  claim match result {
+    :found(found) => found.digits == start_of(decimal(number), count)
+      and if found.length is some(length) {
+        length.value() == decimal(number).size
+      } else {
+        is_tall
+      }
+    :too_tall => is_tall
+    :too_close(length) => is_long
+      and expression.has_sum()
+      and if length is some(known) { known.value() == decimal(number).size }
+  }
+
+  if not expression.holds_a_sum() {
+    found =
+      beginning.find(expression, count, short_digits, max_exponent_digits) else return :too_tall
+    return :found(found)
+  }
+
+  if beginning.of_short(expression, count, short_digits) is some(short) { return :found(short) }
+
+  tallest = height.of(expression, max_exponent_digits)
+  if tallest is :too_tall { return :too_tall }
+
+  var length: Nat? = none
+  for spare in spare_digits {
+    size =
+      estimate.of(expression, Effort(digits.more(count, spare), short_digits, max_exponent_digits))
+    match size {
+      :within(bounds) => {
+        length = if tallest is :ordinary { agreed_length(bounds) } else { none }
+        if agreed_digits(bounds, count) is some(first)
+            and (length is not none or tallest is :tens) {
+          return :found(Beginning { digits: first.decimal(), length })
+        }
+      }
+      :tens(tens) => if tallest is :tens and digits_of_tens(tens, count) is some(first) {
+        return :found(Beginning { digits: first.decimal(), length: none })
+      }
+      :at_least(_) => break
+    }
+  }
+
+  if tallest is :ordinary { :too_close(length) } else { :too_tall }
+}
+
+fn agreed_length(bounds: Interval) -> Nat? {
+  claim if result is some(length) { length.value() == decimal(bounds.value()).size }
+
+  if bounds.low.sign() <= 0 { return none }
+
+  length = bounds.low.length()
+  if bounds.high.is_below(Sparse(nat(1), length)) { length } else { none }
+}
+
+// Returns the first `count` digits if both bounds have the same ones, in the same places.
+fn agreed_digits(bounds: Interval, count: DigitCount) -> Nat? {
+  claim if result is some(first) { is_start(first.value(), bounds.value(), count) }
+
+  if bounds.low.sign() <= 0 { return none }
+
+  dropped = try bounds.low.length().checked_sub(nat(count))
+  first = bounds.low.without_last(dropped)
+  if bounds.high.is_below(Sparse(first.add(nat(1)), dropped)) { first } else { none }
+}
+
+spec fn is_start(first: Int, n: Int, count: Int) -> Bool {
+  first >= 0
+    and n >= 0
+    and decimal(n).size >= count
+    and decimal(first) == start_of(decimal(n), count)
+}
+
+// The rest lies far below the first `count` zeros, so all that it can do to them is borrow one.
+fn digits_of_tens(tens: Tens, count: DigitCount) -> Nat? {
+  claim if result is some(first) { is_start(first.value(), tens.value(), count) }
+
+  room = try tens.least_zeros.checked_sub(nat(count))
+  (low, high) = (tens.rest.low, tens.rest.high)
+  if low.most_digits().compare(room) > 0 or high.most_digits().compare(room) > 0 { return none }
+
+  borrow = Interval(
+    borrowed(low),
+    borrowed(high),
+    proof_only(Exact { value: min(tens.rest.value().sign(), 0) }),
+  )
+
+  agreed_digits(tens.lead.shifted(nat(count)).plus(borrow), count)
+}
+
+fn borrowed(rest: Sparse) -> Sparse {
+  claim result.value() == min(rest.value().sign(), 0)
+
+  if rest.sign() < 0 { Sparse(nat(1)).negated() } else { :zero }
+}
