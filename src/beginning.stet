@@ -18,6 +18,9 @@ import ./naturals { nat, subtract }
 // The first try works to this many more binary places than the digits need.
 const first_spare_places = 64
 
+// Writing out this many digits takes about as long as one place of a logarithm.
+const digits_per_place = 64
+
 // `digits` has as many as were asked for, or all of them if the number is shorter than that.
 // `length` is none if the number ends in too many zeros to count.
 pub data Beginning { digits: Text, length: Nat? }
@@ -117,6 +120,10 @@ fn from_logarithm(core: [Power], count: DigitCount) -> Measured {
   loop {
     places = digits.enough_bits(count) + spare_places
     if agreed_beginning(core, count, places) is some(agreed) { return agreed }
+
+    // A number like 10^999999 - 1 would need a place for each of its bits.
+    affordable = digits.more(count, digits_per_place * spare_places)
+    if written_out(product_of(core), count, affordable) is some(whole) { return whole }
     spare_places *= 2
   }
 }

@@ -86,6 +86,10 @@ test "most of the digits of a long product are quick to find" {
   expect summary(text, 10_000) == "{factorial.decimal().first_bytes(10_000)} of 16326"
 }
 
+test "a short number that's all nines is quick to begin" {
+  expect summary("10^300000-1", 5) == "99999 of 300000"
+}
+
 // `from_logarithm` only ends if more places bring the bounds together, which these two tests try.
 fn width(bounds: Bounds) -> Nat { subtract(bounds.high, bounds.low) }
 
