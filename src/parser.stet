@@ -30,7 +30,8 @@ fn parse_sum(edit input: Scanner) -> Formula {
   sum
 }
 
-fn parse_product(edit input: Scanner) -> Formula {
+// This is inline so that a bracket takes less stack, as an argument can open 131,000 of them.
+inline fn parse_product(edit input: Scanner) -> Formula {
   var product = parse_tower(edit input)
   while input.eat_token("*") { product = :product(product, parse_tower(edit input)) }
   product
