@@ -3,7 +3,7 @@ import big { Nat, power }
 
 pub type Expression =
   | number(Nat)
-  | sum(Sum)
+  | sum(Frozen<Sum>)  // This is shared, so that a tower of sums isn't copied at every floor.
   | product(Expression, Expression)
   | power(base: Expression, exponent: Expression)
 
@@ -27,11 +27,11 @@ pub fn Sum.new(
   operator: Operator,
   take right: Expression,
   least_bits: Size,
-) -> Sum {
+) -> Frozen<Sum> {
   proved require operator.apply(left.value(), right.value()) >= power(2, least_bits)
   claim result.left == old left and result.operator == operator and result.right == old right
 
-  Sum { left, operator, right, least_bits }
+  Frozen.of(Sum { left, operator, right, least_bits })
 }
 
 // The full number, which only claims can afford to work out. 0^0 is 1.
