@@ -26,13 +26,14 @@ def product(*factors):
     return (product(*factors[:-1]), "*", factors[-1]) if len(factors) > 1 else factors[0]
 
 
-def written(expression, bare="*^"):
+def written(expression, bare="+-*^"):
     """Uses only the brackets that are needed. The operators in `bare` need none here."""
     if isinstance(expression, int):
         return str(expression)
 
     left, operator, right = expression
-    text = written(left, "*^" if operator == "*" else "") + operator + written(right, "^")
+    bare_left, bare_right = {"*": ("*^", "^"), "^": ("", "^")}.get(operator, ("+-*^", "*^"))
+    text = written(left, bare_left) + operator + written(right, bare_right)
     return text if operator in bare else f"({text})"
 
 
@@ -41,6 +42,10 @@ def capped(expression):
         return min(expression, HUGE)
 
     left, right = capped(expression[0]), capped(expression[2])
+    if expression[1] == "+":
+        return min(left + right, HUGE)
+    if expression[1] == "-":  # This takes it that little of a huge number cancels.
+        return HUGE if left == HUGE else left - right
     if expression[1] == "*":
         return min(left * right, HUGE)
     if left > 1 and (left.bit_length() - 1) * right > HUGE.bit_length():
@@ -54,8 +59,9 @@ def residue(expression, modulus):
         return expression % modulus
 
     left, operator, right = expression
-    if operator == "*":
-        return residue(left, modulus) * residue(right, modulus) % modulus
+    if operator != "^":
+        left, right = residue(left, modulus), residue(right, modulus)
+        return {"+": left + right, "-": left - right, "*": left * right}[operator] % modulus
 
     exponent = capped(right)
     if exponent == HUGE:
@@ -128,6 +134,115 @@ def check(expression, first_count, last_count, limit=DEFAULT_LIMIT):
     return kind
 
 
+class Negative(Exception):
+    pass
+
+
+class Unclear(Exception):
+    """The model can't tell, so the ticket may not require an answer."""
+
+
+DOWN, UP = (
+    decimal.Context(900, rounding, Emax=decimal.MAX_EMAX)
+    for rounding in (decimal.ROUND_FLOOR, decimal.ROUND_CEILING)
+)
+
+
+def raised(base, exponent, context):
+    if exponent == 0:
+        return decimal.Decimal(1)
+    root = raised(base, exponent // 2, context)
+    return context.multiply(context.multiply(root, root), base if exponent % 2 else 1)
+
+
+def bounds(expression, minuses):
+    """Goes by floating point, rounded both ways. `minuses` gives each `-` its position."""
+    if isinstance(expression, int):
+        return DOWN.plus(expression), UP.plus(expression)
+
+    low, high = bounds(expression[0], minuses)
+    position = next(minuses) if expression[1] == "-" else None
+    other_low, other_high = bounds(expression[2], minuses)
+    if expression[1] == "+":
+        return DOWN.add(low, other_low), UP.add(high, other_high)
+    if expression[1] == "*":
+        return DOWN.multiply(low, other_low), UP.multiply(high, other_high)
+    if expression[1] == "^":
+        return raised(low, int(other_low), DOWN), raised(high, int(other_high), UP)
+
+    if high < other_low:
+        raise Negative(position)
+    if low <= other_high and not low == high == other_low == other_high:
+        raise Unclear
+    return DOWN.subtract(low, other_high), UP.subtract(high, other_low)
+
+
+def ends_of(bound, count):
+    if bound == 0:
+        return 1, "0"
+    length = bound.adjusted() + 1
+    digits = "".join(map(str, bound.as_tuple().digits))
+    return length, digits.ljust(count, "0")[: min(count, length)]
+
+
+def run(*arguments):
+    done = subprocess.run(
+        [os.environ["PROGRAM"], *map(str, arguments)], capture_output=True, text=True, timeout=60
+    )
+    return done.returncode, done.stdout, done.stderr
+
+
+def check_sum(expression, first_count, last_count):
+    """Returns the kind of answer that was expected and found."""
+    text = written(expression)
+    found = run(text, "--first", first_count, "--last", last_count)
+    try:
+        low, high = bounds(expression, (at + 1 for at, char in enumerate(text) if char == "-"))
+    except Negative as position:
+        message = f"ends: character {position}: the result is negative\n"
+        assert found == (2, "", message), (text, found)
+        return "negative"
+    except Unclear:
+        assert found[0] in (0, 2), (text, found)
+        return "unclear"
+
+    length, first = ends_of(low, first_count)
+    last = str(residue(expression, 10**last_count))
+    if length > last_count:
+        last = "..." + last.zfill(last_count)
+
+    # A rounded upper bound can't tell 999... from the power of ten above it.
+    if (length, first) != ends_of(high, first_count):
+        assert found[0] == 0 and found[1].endswith(f"last:   {last}\n"), (text, found)
+        return "close"
+
+    shown = "1 digit" if length == 1 else f"{length:,} digits"
+    first += "..." if length > first_count else ""
+    assert found == (0, f"length: {shown}\nfirst:  {first}\nlast:   {last}\n", ""), (text, found)
+    return "long" if length > 1_000_000 else "short"
+
+
+def any_term(length):
+    """Returns a small number, or a power that has about `length` digits."""
+    if rng.random() < 0.25:
+        return rng.choice([0, 1, 1, 2, 9, 10, 999])
+
+    base = rng.choice(BASES + [10, 10, 100])
+    exponent = round(length / math.log10(base)) + rng.choice([0, 0, 1, 2, 30, 300])
+    return product(rng.randint(1, 12), tower(base, rng.choice([exponent, (exponent + 1, "-", 1)])))
+
+
+def any_sum(depth, length):
+    if depth == 0:
+        return any_term(length)
+
+    operator = rng.choice("+++--*^")
+    left = any_sum(depth - 1, length)
+    if operator == "^":
+        return tower(left, rng.choice([0, 1, 2, 3, 17]))
+    return (left, operator, any_sum(rng.randrange(depth), length))
+
+
 def any_exponent():
     height = rng.choice([1, 1, 2, 2, 2, 3, 3, 4, 7])
     floors = [rng.choice([0, 1, 2, 2, 2, 3, 3, 3, 4, 5, 6, 9, 10, 20]) for _ in range(height)]
@@ -171,3 +286,28 @@ for limit in [3, 4, 9, 10, 19, 20, 21, 50, 301]:
         assert check(tower(tower(base, 9), 10**limit // 9), 30, 30, limit) == "both ends"
         assert check(tower(base, 10, limit), 30, 30, limit) == kind
         assert check(tower(tower(base, 2, limit), 5, limit), 30, 30, limit) == kind
+
+# The terms of each of these are of about the same length, so that their first digits meet.
+kinds = collections.Counter(
+    check_sum(any_sum(3, length), rng.randint(1, 60), rng.randint(1, 200))
+    for length in [5, 60, 10**8, 10**12] * 375
+)
+assert min(kinds["negative"], kinds["short"], kinds["long"]) >= 200, kinds
+assert kinds["unclear"] <= 50, kinds
+
+# These cancel up to 800 digits, before they're raised to a power.
+for cancelled in [30, 50, 200, 800]:
+    term = tower(rng.choice([3, 7, 2027]), 10**8)
+    difference = (product(10**cancelled + 7, term), "-", product(10**cancelled, (term, "+", 1)))
+    assert check_sum(tower(difference, 10**9), 20, 20) == "long"
+
+# A tall tower plus anything, or minus a short number, has its last digits in any position.
+for _ in range(200):
+    tall = tower(rng.choice([2, 3, 6, 7, 15]), 9, 9, rng.randint(9, 99))
+    other = rng.choice([tower(rng.choice(BASES), 9, 9), tower(8, 8, 8, 8), rng.choice(BASES)])
+    total = rng.choice([(tall, "+", other), (other, "+", tall), (tall, "-", rng.choice(BASES))])
+    expression = rng.choice([total, product(6, total), tower(total, 3), tower(12, total)])
+    last = str(residue(expression, 10**40)).zfill(40)
+    too_tall = "unknown, as the tower is too tall (an exponent has more than 1,000,000 digits)"
+    expected = f"length: unknown\nfirst:  {too_tall}\nlast:   ...{last}\n"
+    assert run(written(expression), "--last", 40) == (0, expected, ""), expression
