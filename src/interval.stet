@@ -7,9 +7,9 @@ import ./laws
 import ./naturals { nat }
 import ./sparse { Sparse }
 
-// A factor that's no larger than this isn't worth rounding, so 2 * (10^10^12 - 1) stays exact.
-const few_blocks = 8
-const few_bits = 16_000
+// An exact factor isn't rounded if it's no larger than this, which has room for any short number.
+const most_exact_blocks = 8
+const most_exact_bits = 4_000_000
 
 // The number itself, which only claims can afford.
 pub spec data Exact { value: Int }
@@ -107,11 +107,12 @@ fn Interval.shortened(self, precision: Size) -> Interval {
   proved require @value() >= 0
   claim result.value() == @value() and result.low.value() >= 0
 
-  bits = few_bits + 4 * precision
+  if @low.fits_in(most_exact_blocks, most_exact_bits) and @known() is not none { return self }
+
   low = @low.or_zero()  // When much has cancelled, it can be negative though the number isn't.
   Interval {
-    low: if low.fits_in(few_blocks, bits) { low } else { leading(low, precision).least() },
-    high: if @high.fits_in(few_blocks, bits) { @high } else { leading(@high, precision).most() },
+    low: leading(low, precision).least(),
+    high: leading(@high, precision).most(),
     exact: @exact,
   }
 }

@@ -2,6 +2,11 @@ import ./naturals { subtract }
 
 fn exactly(n: Nat) -> Interval { Interval.exactly(Sparse(n)) }
 
+// This is a little way from exact, so that it gets rounded.
+fn nearly(n: Nat) -> Interval {
+  Interval(Sparse(n), Sparse(n.add(nat(1))), proof_only(Exact { value: n.value() }))
+}
+
 fn Interval.has(self, n: Nat) -> Bool {
   not Sparse(n).is_below(@low) and not @high.is_below(Sparse(n))
 }
@@ -19,8 +24,8 @@ test "a power stays between the bounds, which stay close" (
   exponent: Exponent,
   precision: Precision,
 ) {
-  number = Nat.from_limbs(base).add(nat(1))
-  raised = exactly(number).raised(nat(exponent), precision)
+  number = Nat.from_limbs(base).add(nat(10).pow(precision))
+  raised = nearly(number).raised(nat(exponent), precision)
   expect raised.has(number.pow(exponent))
   if precision > 4 { expect raised.is_narrow(precision - 4) }
 }
@@ -30,8 +35,8 @@ test "a difference of rounded numbers holds the true one, and so does its square
   precision: Precision,
 ) {
   long = nat(7).pow(9000)
-  rounded = exactly(long).shortened(precision)
-  other = exactly(subtract(long, Nat.from_u64(less))).shortened(precision)
+  rounded = nearly(long).shortened(precision)
+  other = nearly(subtract(long, Nat.from_u64(less))).shortened(precision)
   difference = rounded.plus(other.negated())
   expect difference.known() is none and difference.has(Nat.from_u64(less))
   expect difference.times(difference, precision).has(Nat.from_u64(less).pow(2))

@@ -55,6 +55,7 @@ test "powers of ten cancel exactly" {
   expect outcome("10^10^12-(10^10^12-7)") == "7"
   expect outcome("2^10^99*5^10^99-1-(10^10^99-1)") == "0"
   expect outcome("(10^10^12+1)*(10^10^12+2)-100^10^12-3*10^10^12") == "2"
+  expect outcome("(9*10^10^12+10^10^12)*9^9999+1-9^9999*10^(10^12+1)") == "1"
 }
 
 // These exponents come from the continued fraction of log(3) / log(2).

@@ -63,6 +63,7 @@ test "a short number borrows from a tower of tens, or leaves its beginning alone
   expect summary("3*10^10^10^10-7+7") == "30000 of too many"
   expect summary("7^10^12*10^10^10^10-9^99999") == "18064 of too many"
   expect summary("(10^3000+1)^10^12*10^10^10^10-1") == "10000 of too many"
+  expect summary("2^(9^9^9^9-1)*3*5^(9^9^9^9-1)-1") == "29999 of too many"
   expect summary("2^9^9^9*(10^10^12-1)*5^9^9^9") == "99999 of too many"
 }
 
