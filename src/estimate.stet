@@ -202,7 +202,7 @@ fn of_power(first: Nat, zeros: Nat, exponent: Nat, effort: Effort) -> Interval {
 }
 
 // An exponent magnifies the error in its base, which so needs another digit for each of its own.
-fn Effort.magnified_by(self, exponent: Nat) -> Effort {
+pub fn Effort.magnified_by(self, exponent: Nat) -> Effort {
   Effort { ..self, precision: digits.more(@precision, exponent.bit_length() / 3) }
 }
 

@@ -4,6 +4,7 @@ import big { Nat, power }
 import ./digits { DigitCount }
 import ./estimate { Effort, Estimate }
 import ./expression { Expression, Operator, Sum }
+import ./factors
 import ./formula { Formula }
 import ./laws
 import ./naturals { nat }
@@ -19,10 +20,12 @@ pub type Refusal = negative(Size) | unclear(Size)
 
 // How hard one pass through the formula tries.
 type Pass {
-  effort: Effort,
+  top_effort: Effort,
   is_quick: Bool,
   exponent_digits: DigitCount,  // An exponent with this many digits will have to be written out.
+  outer: Nat = nat(1),  // What the part in hand will be raised to, unless the pass is quick.
 }
+  claim @outer.value() > 0
 
 // Any sum that's left is too long to be shown whole in `shown_digits`.
 pub fn settle(
@@ -37,15 +40,15 @@ pub fn settle(
   // The quick pass takes any long exponent for tall, which is all that 7^7^7^7 - 1 needs.
   rough = Effort(first_precision, shown_digits, max_exponent_digits)
   quick = Effort { ..rough, max_exponent_digits: estimate.lowest_limit }
-  pass = Pass { effort: rough, is_quick: false, exponent_digits: max_exponent_digits }
-  if if_clear(formula, Pass { ..pass, effort: quick, is_quick: true }) is some(found) {
+  pass = Pass { top_effort: rough, is_quick: false, exponent_digits: max_exponent_digits }
+  if if_clear(formula, Pass { ..pass, top_effort: quick, is_quick: true }) is some(found) {
     return found
   }
 
   if if_clear(formula, pass) is some(found) { return found }
 
   fine = Effort { ..rough, precision: last_precision }
-  settle_part(formula, Pass { ..pass, effort: fine }).expression()
+  settle_part(formula, Pass { ..pass, top_effort: fine }).expression()
 }
 
 pub spec fn means_the_same(expression: Expression, formula: Formula) -> Bool {
@@ -99,21 +102,42 @@ fn settle_part(formula: Formula, pass: Pass) -> Part {
 
   match formula {
     :number(n) => :plain(:number(n))
-    :sum(left, right) => add(settle_part(left, pass), settle_part(right, pass), pass.effort)
+    :sum(left, right) => add(settle_part(left, pass), settle_part(right, pass), pass.effort())
     :difference(left, right, offset) =>
-      subtract(settle_part(left, pass), settle_part(right, pass), offset, pass.effort)
+      subtract(settle_part(left, pass), settle_part(right, pass), offset, pass.effort())
     :product(left, right) =>
-      multiply(settle_part(left, pass), settle_part(right, pass), pass.effort)
-    :power(base, exponent) =>
-      raise(settle_part(base, pass), settle_part(exponent, pass.for_exponent()).expression(), pass)
+      multiply(settle_part(left, pass), settle_part(right, pass), pass.effort())
+    :power(base, exponent) => {
+      // The exponent says how many digits the base needs, but a refusal in the base comes first.
+      times = settle_part(exponent, pass.for_exponent()).expression() catch refusal {
+        _ = settle_part(base, pass)
+        fail refusal
+      }
+
+      settled_base = settle_part(base, if base is :number(_) { pass } else { pass.under(times) })
+      raise(settled_base, times, pass.effort())
+    }
   }
 }
 
+fn Pass.effort(self) -> Effort { @top_effort.magnified_by(@outer) }
+
 fn Pass.for_exponent(self) -> Pass {
+  short_digits = max(@exponent_digits, estimate.short_digits)
   Pass {
-    effort: Effort { ..@effort, short_digits: max(@exponent_digits, estimate.short_digits) },
+    top_effort: Effort { ..@top_effort, short_digits },
     is_quick: @is_quick,
-    exponent_digits: @effort.max_exponent_digits,
+    exponent_digits: @top_effort.max_exponent_digits,
+  }
+}
+
+fn Pass.under(self, exponent: Expression) -> Pass {
+  if @is_quick { return self }
+
+  combined = factors.combined_exponent(@outer, exponent, @top_effort.max_exponent_digits)
+  Pass {
+    ..self,
+    outer: if combined is some(outer) and not outer.is_zero() { outer } else { nat(1) },
   }
 }
 
@@ -151,19 +175,13 @@ fn multiply(take left: Part, take right: Part, effort: Effort) -> Part {
   :long(:product(left.expression(), right.expression()), size)
 }
 
-fn raise(take base: Part, take exponent: Expression, pass: Pass) -> Part {
+fn raise(take base: Part, take exponent: Expression, effort: Effort) -> Part {
   if base is not :long(_, _) { return :plain(:power(base.expression(), exponent)) }
 
-  // The base's estimate lacks the digits that its exponent calls for, so a later pass starts again.
-  rough: Estimate? = if pass.is_quick {
-    base.estimate(pass.effort).raised(exponent, pass.effort)
-  } else {
-    none
-  }
+  size = base.estimate(effort).raised(exponent, effort)
+  if short_value(size, effort) is some(n) { return :short(n) }
 
-  raised: Expression = :power(base.expression(), exponent)
-  size = rough else estimate.of(raised, pass.effort)
-  if short_value(size, pass.effort) is some(n) { :short(n) } else { :long(raised, size) }
+  :long(:power(base.expression(), exponent), size)
 }
 
 // Returns the number if it's known exactly, and is neither negative nor plainly long.

@@ -85,3 +85,9 @@ test "a tall tower can only be taken from itself" {
   expect outcome("9^9^9^9-9^9^9^9") == "0"
   expect outcome("1+(9^9^9^9-8^8^8^8)*0") == "unclear at 10"
 }
+
+// Estimating each base afresh for its exponent would take a step for each pair of levels.
+test "nested powers that begin alike are given up on in one descent" {
+  squares = "{"(".repeat(300)}7^10^12{"^2-2)".repeat(300)}"
+  expect outcome("{squares}-({squares}+1)") == "unclear at {squares.size}"
+}
