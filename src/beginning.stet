@@ -107,6 +107,7 @@ pub fn leading(core: [Power], count: DigitCount) -> interval.Leading {
 
   found = from_logarithm(core, count)
   first = Nat.parse_decimal(found.digits, system.no_limit) else panic("they're digits")
+  proof start_is_a_cut(product_value(core), count)
   interval.Leading { first, dropped: subtract(found.length, nat(count)) }
 }
 

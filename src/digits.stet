@@ -30,11 +30,7 @@ proof fn ten_bits_hold_three_digits(count: Int) {
 pub fn fits(n: Nat, count: DigitCount) -> Bool {
   claim result == (n.value() < power(10, count))
 
-  prove power(2, 3 * count) <= power(10, count) by {
-    laws.exponents_multiply(2, 3, count)
-    laws.power_grows(power(2, 3), count, 10, count)
-  }
-
+  proof laws.eights_are_below_tens(count)
   proof big.power_of_two_is_monotonic(min(big.bit_size(n.value()), 3 * count), 3 * count)
 
   // 2^(3 * count) is below 10^count, which is slow to work out when the count is large.
@@ -61,4 +57,23 @@ pub spec fn end_of(written: [u8], count: Int) -> [u8] {
 // Whether `first` is what's left of `n` without its last `dropped` digits.
 pub spec fn is_cut(first: Int, n: Int, dropped: Int) -> Bool {
   first * power(10, dropped) <= n < (first + 1) * power(10, dropped)
+}
+
+pub proof fn dividing_drops_digits(n: Int, dropped: Int) {
+  require n >= 0, 0 <= dropped < decimal(n).size
+  claim decimal(n / power(10, dropped)) == decimal(n)[..decimal(n).size - dropped]
+  decreases dropped
+
+  if dropped > 0 { dividing_drops_digits(n / 10, dropped - 1) }
+}
+
+pub proof fn cut_is_a_start(first: Int, n: Int, dropped: Int) {
+  require first >= 1, dropped >= 0, is_cut(first, n, dropped)
+  claim n >= 1 and decimal(n).size == decimal(first).size + dropped
+  claim decimal(first) == decimal(n)[..decimal(first).size]
+
+  laws.scaling_keeps_order(1, first, power(10, dropped))
+  length_is_set_by_powers(n, dropped)
+  big.division_is_unique(n, power(10, dropped), first, n - first * power(10, dropped))
+  dividing_drops_digits(n, dropped)
 }

@@ -84,6 +84,11 @@ fn at_least(low: Sparse, exact: ProofOnly<Exact>) -> Estimate {
 pub fn Estimate.low(self) -> Sparse {
   claim result.value() <= @value()
 
+  proof if self is :tens(tens) {
+    laws.power_grows(10, tens.least_zeros.value(), 10, tens.zeros.value)
+    laws.scaling_keeps_order(1, tens.lead.value(), power(10, tens.zeros.value))
+  }
+
   match self {
     :within(bounds) => bounds.low
     :tens(tens) => Sparse(nat(1), tens.least_zeros).plus(tens.rest.low)
@@ -98,7 +103,10 @@ pub fn Estimate.least_bits(self) -> Size? {
   low = @low()
   if low.sign() <= 0 { return none }
 
-  bits = low.least_tens().mul(nat(3))
+  tens = low.least_tens()
+  bits = tens.mul(nat(3))
+  proof laws.eights_are_below_tens(tens.value())
+  proof big.power_of_two_is_monotonic(min(bits.value(), Size.largest()), bits.value())
   if bits.compare(nat(Size.largest())) < 0 { to_int(bits) } else { Size.largest() }
 }
 
@@ -161,12 +169,18 @@ pub fn Estimate.raised(self, exponent: Expression, effort: Effort) -> Estimate {
   proved require @value() >= 0
   claim result.value() == raised.value
 
+  proof laws.power_of_zero_and_one(exponent.value())
+  proof if @value() >= 1 and exponent.value() >= 1 {
+    laws.power_grows(@value(), 1, @value(), exponent.value())
+  }
+
   two = Sparse(nat(2))
   match factors.combined_exponent(nat(1), exponent, effort.max_exponent_digits) {
     some(times) if times.is_zero() => return exactly(Sparse(nat(1)))
     _ if @is_surely_below(two) => return self
     some(times) => if self is :within(base) { return :within(raise(base, times, effort)) }
     none => if not @low().is_below(two) {
+      proof laws.power_grows(2, power(10, effort.max_exponent_digits), @value(), exponent.value())
       return at_least(Sparse(nat(1), least_tall_tens(effort)), proof_only(raised))
     }
   }
@@ -185,6 +199,13 @@ fn raise(base: Interval, exponent: Nat, effort: Effort) -> Interval {
   high = interval.leading(base.high, precision)
   least = of_power(low.first, low.dropped, exponent, effort)
   too_large = of_power(high.first.add(nat(1)), high.dropped, exponent, effort)
+  proof {
+    below = low.first.value() * power(10, low.dropped.value())
+    above = (high.first.value() + 1) * power(10, high.dropped.value())
+    laws.power_keeps_order(below, base.value(), exponent.value())
+    laws.power_keeps_order(base.value(), above, exponent.value())
+  }
+
   Interval(
     least.low,
     too_large.high.minus(Sparse(nat(1))),
@@ -198,6 +219,8 @@ fn of_power(first: Nat, zeros: Nat, exponent: Nat, effort: Effort) -> Interval {
   :within(bounds) = of_product(:power(:number(first), :number(exponent)), effort)
     else panic("the exponent is within the limit")
 
+  proof laws.bases_multiply(first.value(), power(10, zeros.value()), exponent.value())
+  proof laws.exponents_multiply(10, zeros.value(), exponent.value())
   bounds.shifted(zeros.mul(exponent))
 }
 
@@ -256,6 +279,7 @@ fn of_sums_in(expression: Expression, outer: Nat, effort: Effort) -> Estimate? {
       combined = factors.combined_exponent(outer, exponent, effort.max_exponent_digits) else nat(1)
       if combined.is_zero() { return none }
 
+      proof laws.power_of_zero_and_one(exponent.value())
       (try of_sums_in(base, combined, effort)).raised(exponent, effort.magnified_by(outer))
     }
   }
@@ -276,11 +300,14 @@ fn of_product(product: Expression, effort: Effort) -> Estimate {
   core = of_core(found.core, effort)
   if found.zeros is some(zeros) { return :within(core.shifted(zeros)) }
 
+  least_zeros = least_tall_tens(effort)
+  spec zeros = factors.zeros_at_end(product.value())
+  proof laws.higher_power_has_higher_exponent(10, least_zeros.value(), zeros)
   :tens(Tens {
     lead: core,
-    least_zeros: least_tall_tens(effort),
+    least_zeros,
     rest: Interval.exactly(:zero),
-    zeros: proof_only(Exact { value: factors.zeros_at_end(product.value()) }),
+    zeros: proof_only(Exact { value: zeros }),
   })
 }
 
@@ -304,5 +331,22 @@ fn of_core(core: [Power], effort: Effort) -> Interval {
 fn least_tall_tens(effort: Effort) -> Nat {
   claim power(10, result.value()) <= least_tall(effort.max_exponent_digits)
 
-  nat(1).shl(3 * min(effort.max_exponent_digits, highest_useful_limit) - 2)
+  limit = min(effort.max_exponent_digits, highest_useful_limit)
+  proof tall_tower_has_many_digits(limit, effort.max_exponent_digits)
+  nat(1).shl(3 * limit - 2)
+}
+
+proof fn tall_tower_has_many_digits(limit: Int, higher_limit: Int) {
+  tens = power(2, 3 * limit - 2)
+
+  require 1 <= limit <= higher_limit
+
+  claim power(10, tens) <= least_tall(higher_limit)
+
+  laws.power_grows(10, tens, 16, tens)
+  laws.exponents_multiply(2, 4, tens)
+  big.exponents_add(2, 2, 3 * limit - 2)
+  laws.eights_are_below_tens(limit)
+  laws.power_grows(10, limit, 10, higher_limit)
+  laws.power_grows(2, 4 * tens, 2, power(10, higher_limit))
 }

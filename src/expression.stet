@@ -1,5 +1,6 @@
 // Expressions in which no subtraction goes below zero, and what they mean.
 import big { Nat, power }
+import ./laws
 
 pub type Expression =
   | number(Nat)
@@ -70,12 +71,17 @@ pub fn Expression.holds_a_sum(self) -> Bool {
 // Puts a 1 in place of each of those sums.
 pub fn Expression.without_sums(self) -> Expression {
   claim not result.has_sum() and result.value() * @sums_value() == @value()
+  claim result.highest_exponent() <= @highest_exponent()
 
   match self {
     :number(number) => :number(number)
     :sum(_) => :number(Nat.from_u64(1))
     :product(left, right) => :product(left.without_sums(), right.without_sums())
-    :power(base, exponent) => :power(base.without_sums(), copy exponent)
+    :power(base, exponent) => {
+      others = base.without_sums()
+      proof laws.bases_multiply(others.value(), base.sums_value(), exponent.value())
+      :power(others, copy exponent)
+    }
   }
 }
 
@@ -85,7 +91,7 @@ pub spec fn Expression.sums_value(self) -> Int {
 
   match self {
     :number(_) => 1
-    :sum(_) => max(@value(), 1)
+    :sum(_) => @value()
     :product(left, right) => left.sums_value() * right.sums_value()
     :power(base, exponent) => power(base.sums_value(), exponent.value())
   }

@@ -1,6 +1,6 @@
 // Multiplies an expression out, and sets its trailing zeros aside. Bounds could never agree on a
 // number like 3 * 10^n, which lies right between 2999... and 3000..., but the 3 is easy.
-part proofs/products
+part proofs/products, proofs/tall
 
 import big { Nat, power }
 import ./digits { DigitCount }
@@ -75,15 +75,32 @@ pub fn factor(expression: Expression, max_exponent_digits: DigitCount) -> Factor
   for group in ground + 1..groups.products.size {
     invariant groups_value(groups.products, groups.heights, group) == core * power(10, all_zeros)
     invariant if factors.zeros is some(zeros) { zeros.value() == all_zeros } else { group > 1 }
+    invariant factors.zeros is not none or power(10, all_zeros) >= least_tall(max_exponent_digits)
 
     tall = groups.products[group].factors()
-    if not tall.core.is_empty() { return none }
-    if tall.zeros != nat(0) { factors.zeros = none }
+    prove is_one_or_tall(
+      power(groups.products[group].value(), groups.heights[group].value),
+      max_exponent_digits,
+    )
+
+    if not tall.core.is_empty() {
+      proof group_is_a_factor(groups.products, groups.heights, group, groups.products.size)
+      proof laws.power_keeps_order(1, groups.products[group].value(), groups.heights[group].value)
+      return none
+    }
+
+    if tall.zeros is some(count) and not count.is_zero() { factors.zeros = none }
 
     spec tens = tall.zeros?.value() else 0
     spec height = groups.heights[group].value
     proof laws.exponents_multiply(10, tens, height)
     proof big.exponents_add(10, all_zeros, tens * height)
+    proof laws.power_grows(10, all_zeros, 10, all_zeros + tens * height)
+    proof laws.power_grows(10, tens * height, 10, all_zeros + tens * height)
+    prove if tens > 0 { power(10, tens * height) >= least_tall(max_exponent_digits) } by {
+      laws.power_grows(10, 1, 10, tens * height)
+    }
+
     spec all_zeros += tens * height
   }
 
@@ -103,7 +120,7 @@ type Groups {
   heights: ProofOnly<List<Height>> = proof_only([Height { value: 1 }]),
 }
   claim @heights.size == @products.size > ground and @heights[ground].value == 1
-  claim every height in @heights { height.value >= 0 }
+  claim every height in @heights { height.value >= 1 }
   claim every key, group in @above {
     key.0 < @heights.size
       and group < @heights.size
@@ -118,10 +135,14 @@ const ground = 0  // This group is under no tall exponent.
 fn Groups.collect(edit self, expression: Expression, outer: Nat, group: GroupIndex) {
   require group < @products.size
   proved require outer.value() == 0 or expression.value() > 0
-  proved require not expression.has_sum()
+  proved require not expression.has_sum() and @are_tall()
+  proved require group == ground
+    or outer.value() == 0
+    or outer.value() * @heights[group].value >= power(10, @max_exponent_digits)
   claim @keeps_groups_of(old self)
   claim @value()
     == (old self).value() * power(expression.value(), outer.value() * (old @heights)[group].value)
+  claim @are_tall()
   claim is_tall(expression, outer.value(), @max_exponent_digits)
     or @products.size == old @products.size
 
@@ -133,6 +154,16 @@ fn Groups.collect(edit self, expression: Expression, outer: Nat, group: GroupInd
     :number(base) => {
       spec before = @products
       @products[group].multiply_by(base, outer)
+      proof if group != ground {
+        tall_power_joins(
+          before[group].value(),
+          height,
+          base.value(),
+          outer.value(),
+          @max_exponent_digits,
+        )
+      }
+
       proof group_grows(
         before,
         @products,
@@ -160,7 +191,9 @@ fn Groups.collect(edit self, expression: Expression, outer: Nat, group: GroupInd
 
 fn Groups.group_above(edit self, group: GroupIndex, tall_exponent: Expression) -> GroupIndex {
   require group < @products.size
+  proved require tall_exponent.value() >= 1
   claim @keeps_groups_of(old self) and @value() == (old self).value()
+  claim if (old self).are_tall() { @are_tall() }
   claim result < @heights.size
     and @heights[result].value == @heights[group].value * tall_exponent.value()
 
@@ -195,10 +228,11 @@ pub fn combined_exponent(outer: Nat, exponent: Expression, max_digits: DigitCoun
 // A product of powers. Each base will take a logarithm, so those that share an exponent are
 // multiplied into one, which is never longer than they were as they were written.
 type Product { bases_by_exponent: Map<Nat, Nat> = Map() }
-  claim every _, base in @bases_by_exponent { base.value() > 0 }
+  claim every exponent, base in @bases_by_exponent { base.value() > 0 and exponent.value() > 0 }
 
 fn Product.multiply_by(edit self, base: Nat, exponent: Nat) {
   require not base.is_zero()
+  proved require exponent.value() > 0
   claim @value() == (old self).value() * power(base.value(), exponent.value())
 
   spec before = @bases_by_exponent.entry_list()
@@ -211,6 +245,7 @@ fn Product.factors(self) -> Factors {
   claim result.zeros is some(zeros)
     and @value() == product_value(result.core) * power(10, zeros.value())
   claim product_value(result.core) % 10 != 0
+  claim result.core.is_empty() or product_value(result.core) > 1
 
   entries = @bases_by_exponent.entry_list()
   var exponents = Exponents {}
@@ -227,9 +262,11 @@ fn Product.factors(self) -> Factors {
 // above 1, and share no factor with ten.
 type Exponents { twos: Nat = Nat.zero(), fives: Nat = Nat.zero(), others: Map<Nat, Nat> = Map() }
   claim every base, _ in @others { is_prime_to_ten(base.value()) }
+  claim every base, exponent in @others { base.value() > 1 and exponent.value() > 0 }
 
 fn Exponents.multiply_by(edit self, base: Nat, exponent: Nat) {
   require not base.is_zero()
+  proved require exponent.value() > 0
   claim @value() == (old self).value() * power(base.value(), exponent.value())
 
   spec before = self
@@ -265,6 +302,7 @@ fn Exponents.factors(self) -> Factors {
   claim result.zeros is some(zeros)
     and @value() == product_value(result.core) * power(10, zeros.value())
   claim product_value(result.core) % 10 != 0
+  claim result.core.is_empty() or product_value(result.core) > 1
 
   var core = @others.map((base, exponent) => Power { base, exponent })
   proof same_product(@others.entry_list(), core)
@@ -279,6 +317,7 @@ fn Exponents.factors(self) -> Factors {
     core.push(Power { base: nat(5), exponent: subtract(@fives, @twos) })
   }
 
+  proof powers_above_one(core)
   Factors { core, zeros: if order > 0 { @fives } else { @twos } }
 }
 

@@ -30,6 +30,7 @@ fn of_base(expression: Expression, outer: Nat, limit: DigitCount) -> Height {
     return if small.is_zero() { :ordinary } else { of_sums_in(expression, outer, limit) }
   }
 
+  proof if factors.is_tall(others, 1, limit) { factors.tall_exponent_is_highest(others, 1, limit) }
   found = factors.factor(others, limit) else return :too_tall
   taller(if found.zeros is none { :tens } else { :ordinary }, of_sums_in(expression, outer, limit))
 }

@@ -10,6 +10,9 @@ import ./digits { DigitCount }
 import ./parser
 import ./report
 
+const negative = "the result is negative"
+const unclear = "can't tell which side is larger, or by how much"
+
 // Gives the length, first digits and last digits of a number that's too large to write out.
 data Options {
   expression: Text,  // whole numbers with +, -, *, ^ and parentheses, as in '3 * 7^10^12 - 1'
@@ -42,6 +45,13 @@ fn main() -> u8 {
     }
   }
 
+  // It only calls a result negative at the first subtraction that goes below zero.
+  claim before refuse(_, offset, reason) {
+    every parser.parse(_) returned formula {
+      reason == unclear or (reason == negative and formula.first_negative() == offset)
+    }
+  }
+
   // Only a `-` can leave an expression that it could read without an answer, unless it crashes.
   claim after parser.parse(_) returned formula { formula.has_minus() or Console.print called }
 
@@ -59,9 +69,8 @@ fn main() -> u8 {
 
   text = report.describe(formula, request) catch e {
     return match e {
-      :negative(offset) => refuse(options.expression, offset, "the result is negative")
-      :unclear(offset) =>
-        refuse(options.expression, offset, "can't tell which side is larger, or by how much")
+      :negative(offset) => refuse(options.expression, offset, negative)
+      :unclear(offset) => refuse(options.expression, offset, unclear)
     }
   }
 

@@ -69,18 +69,43 @@ fn if_clear(formula: Formula, pass: Pass) -> Expression? {
 // A settled part of the formula. Its estimate is kept, or a row of n terms would take n^2 of them.
 type Part = plain(Expression) | short(Sparse) | long(Expression, Estimate)
 
-spec fn Part.stands_for(self, formula: Formula) -> Bool {
+spec fn Part.value(self) -> Int {
   match self {
-    :plain(expression) => means_the_same(expression, formula)
-    :short(n) => formula.first_negative() is none
-      and n.value() == formula.value() >= 0
-      and formula.highest_exponent() >= 0
-    :long(expression, size) =>
-      means_the_same(expression, formula) and size.value() == formula.value()
+    :plain(expression) | :long(expression, _) => expression.value()
+    :short(n) => n.value()
   }
 }
 
+spec fn Part.is_sound(self) -> Bool {
+  @value() >= 0 and if self is :long(expression, size) { size.value() == expression.value() }
+}
+
+spec fn Part.highest_exponent(self) -> Int {
+  if self is :plain(expression) | :long(expression, _) { expression.highest_exponent() } else { 0 }
+}
+
+spec fn Part.has_sum(self) -> Bool {
+  self is :plain(expression) | :long(expression, _) and expression.has_sum()
+}
+
+spec fn Part.joins(self, left: Part, right: Part) -> Bool {
+  @is_sound() and @highest_exponent() <= max(left.highest_exponent(), right.highest_exponent())
+}
+
+spec fn Part.stands_for(self, formula: Formula) -> Bool {
+  @is_sound()
+    and formula.first_negative() is none
+    and @value() == formula.value()
+    and @highest_exponent() <= formula.highest_exponent()
+    and (formula.has_sum() or not @has_sum())
+}
+
 fn Part.expression(take self) -> Expression {
+  spec part = old self
+  proved require @is_sound()
+  claim result.value() == part.value() and result.has_sum() == part.has_sum()
+  claim result.highest_exponent() == part.highest_exponent()
+
   match take self {
     :plain(expression) | :long(expression, _) => expression
     :short(n) => :number(n.without_last(nat(0)))
@@ -88,6 +113,9 @@ fn Part.expression(take self) -> Expression {
 }
 
 fn Part.estimate(self, effort: Effort) -> Estimate {
+  proved require @is_sound()
+  claim result.value() == @value()
+
   match self {
     :plain(expression) => estimate.of(expression, effort)
     :short(n) => estimate.exactly(n)
@@ -142,6 +170,10 @@ fn Pass.under(self, exponent: Expression) -> Pass {
 }
 
 fn add(take left: Part, take right: Part, effort: Effort) -> Part {
+  proved require left.is_sound() and right.is_sound()
+  claim result.joins(old left, old right)
+    and result.value() == (old left).value() + (old right).value()
+
   size = left.estimate(effort).plus(right.estimate(effort))
   if short_value(size, effort) is some(n) { return :short(n) }
 
@@ -150,6 +182,14 @@ fn add(take left: Part, take right: Part, effort: Effort) -> Part {
 }
 
 fn subtract(take left: Part, take right: Part, offset: Size, effort: Effort) -> Part {
+  spec difference = (old left).value() - (old right).value()
+  proved require left.is_sound() and right.is_sound()
+  claim if succeeds {
+    result.joins(old left, old right) and result.value() == difference
+  }
+
+  claim if fails :negative(at) { at == offset and difference < 0 }
+
   (left_size, right_size) = (left.estimate(effort), right.estimate(effort))
   if left_size.minus(right_size) is some(size) {
     if short_value(size, effort) is some(n) { return :short(n) }
@@ -165,6 +205,11 @@ fn subtract(take left: Part, take right: Part, offset: Size, effort: Effort) -> 
 }
 
 fn multiply(take left: Part, take right: Part, effort: Effort) -> Part {
+  proved require left.is_sound() and right.is_sound()
+  claim result.joins(old left, old right)
+    and result.value() == (old left).value() * (old right).value()
+  claim if result.has_sum() { (old left).has_sum() or (old right).has_sum() }
+
   if left is not :long(_, _) and right is not :long(_, _) {
     return :plain(:product(left.expression(), right.expression()))
   }
@@ -176,6 +221,12 @@ fn multiply(take left: Part, take right: Part, effort: Effort) -> Part {
 }
 
 fn raise(take base: Part, take exponent: Expression, effort: Effort) -> Part {
+  spec times = (old exponent).value()
+  proved require base.is_sound()
+  claim result.is_sound() and result.value() == power((old base).value(), times)
+  claim result.highest_exponent() <= times * max((old base).highest_exponent(), 1)
+  claim if result.has_sum() { (old base).has_sum() }
+
   if base is not :long(_, _) { return :plain(:power(base.expression(), exponent)) }
 
   size = base.estimate(effort).raised(exponent, effort)

@@ -4,6 +4,7 @@ import ./beginning { Beginning }
 import ./digits { DigitCount, is_cut, start_of }
 import ./estimate { Effort, Estimate, Tens }
 import ./expression { Expression }
+import ./factors
 import ./height
 import ./interval { Exact, Interval }
 import ./laws
@@ -40,6 +41,10 @@ pub fn find(
   }
 
   if not expression.holds_a_sum() {
+    proof if factors.is_tall(expression, 1, max_exponent_digits) {
+      factors.tall_exponent_is_highest(expression, 1, max_exponent_digits)
+    }
+
     found =
       beginning.find(expression, count, short_digits, max_exponent_digits) else return :too_tall
     return :found(found)
@@ -78,6 +83,8 @@ fn agreed_length(bounds: Interval) -> Nat? {
   if bounds.low.sign() <= 0 { return none }
 
   length = bounds.low.length()
+  proof digits.length_is_set_by_powers(bounds.value(), length.value())
+  proof digits.length_is_set_by_powers(bounds.value(), length.value() - 1)
   if bounds.high.is_below(Sparse(nat(1), length)) { length } else { none }
 }
 
@@ -89,6 +96,11 @@ fn agreed_digits(bounds: Interval, count: DigitCount) -> Nat? {
 
   dropped = try bounds.low.length().checked_sub(nat(count))
   first = bounds.low.without_last(dropped)
+  proof cut_leaves_count(first.value(), bounds.low.value(), dropped.value(), count)
+  proof if is_cut(first.value(), bounds.value(), dropped.value()) {
+    digits.cut_is_a_start(first.value(), bounds.value(), dropped.value())
+  }
+
   if bounds.high.is_below(Sparse(first.add(nat(1)), dropped)) { first } else { none }
 }
 
@@ -113,11 +125,34 @@ fn digits_of_tens(tens: Tens, count: DigitCount) -> Nat? {
     proof_only(Exact { value: min(tens.rest.value().sign(), 0) }),
   )
 
-  agreed_digits(tens.lead.shifted(nat(count)).plus(borrow), count)
+  top = tens.lead.shifted(nat(count)).plus(borrow)
+  first = try agreed_digits(top, count)
+  proof {
+    dropped = tens.zeros.value - count
+    laws.power_grows(10, low.most_digits().value(), 10, dropped)
+    laws.power_grows(10, high.most_digits().value(), 10, dropped)
+    big.exponents_add(10, count, dropped)
+    laws.power_grows(10, 1, 10, count)
+    prove is_cut(top.value(), tens.value(), dropped)
+    digits.cut_is_a_start(top.value(), tens.value(), dropped)
+  }
+
+  first
 }
 
 fn borrowed(rest: Sparse) -> Sparse {
   claim result.value() == min(rest.value().sign(), 0)
 
   if rest.sign() < 0 { Sparse(nat(1)).negated() } else { :zero }
+}
+
+proof fn cut_leaves_count(first: Int, n: Int, dropped: Int, count: Int) {
+  require first >= 0, dropped >= 0, count >= 1, is_cut(first, n, dropped)
+  require power(10, dropped + count - 1) <= n < power(10, dropped + count)
+  claim first >= 1 and decimal(first).size == count
+
+  laws.power_grows(10, dropped, 10, dropped + count - 1)
+  digits.cut_is_a_start(first, n, dropped)
+  digits.length_is_set_by_powers(n, dropped + count)
+  digits.length_is_set_by_powers(n, dropped + count - 1)
 }

@@ -7,8 +7,7 @@ proof fn top_block_bounds_above(coefficient: Int, tens: Int, below: Int, bits: I
 
   count = bits / 3 + 1
   laws.power_grows(2, bits, 2, 3 * count)
-  laws.exponents_multiply(2, 3, count)
-  laws.power_grows(power(2, 3), count, 10, count)
+  laws.eights_are_below_tens(count)
   big.exponents_add(10, count, tens)
   laws.scaling_keeps_order(coefficient + 1, power(10, count), power(10, tens))
   laws.scaling_keeps_order(1 - coefficient, power(10, count), power(10, tens))

@@ -176,15 +176,19 @@ proof fn agreed_digits_are_first(n: Int, tens: Int, mantissa: Bounds, count: Int
 
   digits.length_is_set_by_powers(n, tens)
   digits.length_is_set_by_powers(n, tens + 1)
-  dividing_drops_digits(n, dropped)
+  digits.dividing_drops_digits(n, dropped)
 }
 
-proof fn dividing_drops_digits(n: Int, dropped: Int) {
-  require n >= 0, 0 <= dropped < decimal(n).size
-  claim decimal(n / power(10, dropped)) == decimal(n)[..decimal(n).size - dropped]
-  decreases dropped
+proof fn start_is_a_cut(n: Int, count: Int) {
+  dropped = decimal(n).size - count
 
-  if dropped > 0 { dividing_drops_digits(n / 10, dropped - 1) }
+  require count >= 1, n >= power(10, count)
+
+  claim dropped >= 1 and is_cut(value_of_digits(start_of(decimal(n), count), 10), n, dropped)
+
+  digits.length_is_set_by_powers(n, count)
+  digits.dividing_drops_digits(n, dropped)
+  decimal_back(n / power(10, dropped))
 }
 
 proof fn tens_add_zeros(core: Int, zeros: Int) {
