@@ -55,3 +55,52 @@ test "$(cat err)" = 'ends: character 131001: expected a whole number or ('
 # It takes 130,000 places to see that this falls short of a power of ten.
 expect_answer '130,000,000,000,000,000 digits' '99999999999999999999...' '...00000000000000000001' \
   "$(repeat 9 130000)^10^12"
+
+# Usage: expect_refusal MESSAGE ARGUMENT...
+expect_refusal() {
+  message=$1 code=0
+  shift
+  "$PROGRAM" "$@" > out 2> err || code=$?
+  test "$code" = 2
+  test ! -s out
+  test "$(cat err)" = "ends: $message"
+}
+
+nines=99999999999999999999
+expect_answer \
+  '31774194932844703655...75037936463049685101 digits (a count that itself has 695,975 digits)' \
+  '78330052374800555654...' '...82879357182733172342' '7^7^7^7-1'
+
+# These are the longest short numbers, and an exponent that's one of them.
+expect_answer '1,000,000 digits' "$nines..." "...$nines" '10^1000000-1'
+expect_answer '1 digit' 5 5 '3^2095903+5-3^2095903'
+expect_answer \
+  '99999999999999999999...99999999999999999999 digits (a count that itself has 1,000,000 digits)' \
+  "$nines..." "...$nines" '10^(10^1000000-1)-1'
+expect_answer "$too_tall" "$nines..." "...$nines" '10^(10^1000000+1)-1'
+
+# What's left here isn't short, but the options call for all of it.
+whole=$(repeat 9 1500000)
+expect_answer '1,500,000 digits' "$whole" "...$nines" '10^10^12+10^1500000-1-10^10^12' -f 1500000
+expect_answer \
+  '10000000000000000000...00000000000000000001 digits (a count that itself has 1,500,001 digits)' \
+  '10000000000000000000...' '...00000000000000000000' \
+  '10^(10^10^12+10^1500000-10^10^12)' --max-exponent-digits 2000000
+
+# These fill an argument with sums of each shape.
+expect_answer '5 digits' 32001 32001 "$(repeat '(1+' 32000)1$(repeat ')' 32000)"
+expect_answer '1,000,000,000,000 digits' "$nines..." '...99999999999999935000' \
+  "10^10^12$(repeat -1 65000)"
+expect_answer "$too_tall" "$nines..." '...99999999999999935000' "10^10^10^10$(repeat -1 65000)"
+expect_refusal 'character 130004: the result is negative' "64999$(repeat -1 65000)"
+expect_answer '903,089,986,992 digits' '87818424460914178807...' '...07386620081787093376' \
+  "8^10^12$(repeat '-7^10^12' 16000)"
+expect_answer '4,261,625,379,000 digits' "$nines..." '...00000000000000000001' \
+  "$(repeat '(10^9^9-1)*' 11000)1"
+expect_answer unknown "$too_tall" '...04575627262464195387' \
+  "$(repeat '3^(0+' 21000)3$(repeat ')' 21000)"
+
+# These two differ by one, after 2,000 steps of the Lucas-Lehmer test.
+steps="$(repeat '(' 2000)4$(repeat '^2-2)' 2000)"
+expect_refusal "character 12002: can't tell which side is larger, or by how much" \
+  "$steps-($steps-1)"
