@@ -17,10 +17,16 @@ Gives the first digits, last digits and length of numbers that are too large to 
     first:  unknown, as the tower is too tall (an exponent has more than 1,000,000 digits)
     last:   ...1045865289
 
+    $ ends '2^136279841-1'
+    length: 41,024,320 digits
+    first:  88169432750383326555...
+    last:   ...55076706219486871551
+
 Build it with `stet build -o tmp/ends`.
 
-An expression has whole numbers, `*`, `^` and parentheses. Put it in quotes, to keep the shell away
-from it. Powers come before products, and a tower is worked out from the top, so `2^3^4` is `2^81`.
+An expression has whole numbers, `+`, `-`, `*`, `^` and parentheses. Put it in quotes, to keep the
+shell away from it. Powers come before products, and a tower is worked out from the top, so `2^3^4`
+is `2^81`. Sums and differences come last, and go from left to right. A number has no sign.
 
 | Option | What it sets |
 |-|-|
@@ -29,8 +35,32 @@ from it. Powers come before products, and a tower is worked out from the top, so
 | `--full-length` | Gives every digit of the length, which is otherwise shortened past 50 |
 | `--max-exponent-digits N` | A tower with a longer exponent is too tall (1,000,000) |
 
-It exits with 0 when it has answered, even for a tower that's too tall, and with 2 for a bad
-expression or option. It exits with 101 if it can't write the answer, and 102 if memory runs out.
+It exits with 0 when it has answered, even for a tower that's too tall or a sum that's too close to
+call, and with 2 for a bad expression or option, or a subtraction that it refuses. It exits with 101
+if it can't write the answer, and 102 if memory runs out.
+
+## The limits of sums and differences
+A number is *short* if it has at most a million digits. Unless an exponent is too tall, these are
+answered in full:
+1. A sum or difference of short numbers, which acts as its value written out would.
+2. A whole expression whose terms are each a short number times a power of ten, whatever carries,
+   borrows or cancels, as in `10^10^12-1`.
+3. Any other expression, unless over 1,000 leading digits cancel in all, or the 1,000 digits after
+   those asked for are all 0s or all 9s.
+
+Many others are answered too. The rest end in one of these ways:
+
+| Example | What it says |
+|-|-|
+| `3-5+10`, `0*(1-2)` | `the result is negative`, at the first `-` that goes below zero |
+| `9^9^9^9-8^8^8^8`, `7^10^12+1-7^10^12` | `can't tell which side is larger, or by how much` |
+| `10^10^12+7^10^12-7^10^12` | `first:  unknown, as it's too close to call` |
+| `9^9^9^9-1` | `first:  unknown, as the tower is too tall` |
+
+The first two are refusals. The second comes only with a too-tall tower, or where over 1,000 leading
+digits cancel. The last two still give the last digits, and the third gives the length if that's
+settled. A too-tall tower plus anything, or minus a short number, is never refused. If only its
+length was unknown, a short number leaves it its first digits, so `3*10^10^10^10-1` begins 2999.
 
 ## How it works
 - **Last digits** are a remainder modulo a power of ten. Powers repeat in a cycle there, so an
@@ -39,10 +69,16 @@ expression or option. It exits with 101 if it can't write the answer, and 102 if
 - **The length and first digits** come from the number's logarithm, in fixed point with a lower and
   an upper bound. If the two disagree, it tries again with more places. Factors of ten are first
   counted exactly and set aside (src/factors.stet, src/beginning.stet, src/logarithm.stet).
+- **A sum** is bounded by numbers that are kept as a few blocks of digits, with any distance between
+  them, so a borrow of a trillion digits costs nothing (src/sparse.stet, src/estimate.stet). Those
+  bounds first settle each subtraction (src/settle.stet), and then give the length and first digits
+  (src/sums.stet). Each of those makes two or three tries, and then gives up.
 
 Most questions take milliseconds. The beginning of `7^7^7^7` takes about 3 seconds, and each
 different exponent of that length adds a few more. A million first digits of `7^10^12` take about 10
-seconds, and a million last digits 2.
+seconds, and a million last digits 2. Adding or subtracting a short number adds little to that.
+But a sum of 10,000 terms of different lengths takes up to 40 seconds, and a high power of a short
+number that's a hair from a power of ten, such as `(10^999999+7)^10^12`, about 20.
 
 Many last digits of a tower are much slower. For `9^9^9^9`, 10,000 take 0.1 seconds, 100,000 take 10
 and a million take 11 minutes. The last 3,000 digits of a tower with 3,000 floors take 10 seconds.
@@ -54,20 +90,27 @@ Proved, for any expression and options, given that the library's big numbers and
 - **Any answer that's printed is that of the full number,** as it's written in decimal.
   src/answer.stet gives the exact text, and the claim on `main` ties it to what was asked.
   - The last digits hold for any height and any bases, with their leading zeros.
+  - All of it holds for sums and differences, however far a carry or borrow runs.
   - The first digits and the length hold too, whether they come from writing the number out or from
     logarithms. That covers the series, the rounding of bounds and setting the tens aside.
   - Dots stand just where digits are left out, and a shortened length has the right two ends and
     the right count.
-- The first digits or the length are only called unknown if an exponent, or a product of nested
-  ones, really is over the limit, and the number is too long to be shown whole at either end.
-  The last digits are given even then.
+- **No answer is printed if a subtraction goes below zero,** wherever it stands. A result is only
+  called negative at the first subtraction that does. An expression with no `-` that has been read
+  is never refused.
+- A tower is only called too tall if an exponent, or a product of nested ones, really is over the
+  limit. Only an expression with a `+` or `-` outside its exponents is called too close. Either way,
+  the number is too long to be shown whole at either end, and the last digits are given.
 - The search for last digits never goes on forever. How long it takes isn't proved.
 
 The proofs start from the expression and the options as they were read, and are about the answers
 that do get printed. So these are only tested:
 - **Reading the expression and the options,** and wording a refusal. Every text of up to 8
-  characters, made of numbers, operators, brackets, spaces and `-`, is compared with a second
-  reader, as far as its first mistake.
+  characters, made of numbers, operators, brackets and spaces, is compared with a second reader, as
+  far as its first mistake.
+- **That sums within the limits above are answered.** The proofs would let any subtraction be
+  refused with "can't tell", and any long sum be too close to call. Whole answers are compared with
+  Python's, and with numbers written out, and are tried where 1,000 digits cancel.
 - **That the search for first digits ends.** It's proved to use logarithms only for a number that's
   longer than the digits asked for and doesn't end in 0. That more places then bring the bounds
   together is tested, right beside the points where a digit changes too.
