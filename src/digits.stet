@@ -72,8 +72,6 @@ pub proof fn cut_is_a_start(first: Int, n: Int, dropped: Int) {
   claim n >= 1 and decimal(n).size == decimal(first).size + dropped
   claim decimal(first) == decimal(n)[..decimal(first).size]
 
-  laws.scaling_keeps_order(1, first, power(10, dropped))
   length_is_set_by_powers(n, dropped)
-  big.division_is_unique(n, power(10, dropped), first, n - first * power(10, dropped))
   dividing_drops_digits(n, dropped)
 }

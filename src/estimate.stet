@@ -86,7 +86,6 @@ pub fn Estimate.low(self) -> Sparse {
 
   proof if self is :tens(tens) {
     laws.power_grows(10, tens.least_zeros.value(), 10, tens.zeros.value)
-    laws.scaling_keeps_order(1, tens.lead.value(), power(10, tens.zeros.value))
   }
 
   match self {
@@ -170,9 +169,6 @@ pub fn Estimate.raised(self, exponent: Expression, effort: Effort) -> Estimate {
   claim result.value() == raised.value
 
   proof laws.power_of_zero_and_one(exponent.value())
-  proof if @value() >= 1 and exponent.value() >= 1 {
-    laws.power_grows(@value(), 1, @value(), exponent.value())
-  }
 
   two = Sparse(nat(2))
   match factors.combined_exponent(nat(1), exponent, effort.max_exponent_digits) {
@@ -345,7 +341,6 @@ proof fn tall_tower_has_many_digits(limit: Int, higher_limit: Int) {
 
   laws.power_grows(10, tens, 16, tens)
   laws.exponents_multiply(2, 4, tens)
-  big.exponents_add(2, 2, 3 * limit - 2)
   laws.eights_are_below_tens(limit)
   laws.power_grows(10, limit, 10, higher_limit)
   laws.power_grows(2, 4 * tens, 2, power(10, higher_limit))

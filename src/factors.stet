@@ -95,11 +95,6 @@ pub fn factor(expression: Expression, max_exponent_digits: DigitCount) -> Factor
     spec height = groups.heights[group].value
     proof laws.exponents_multiply(10, tens, height)
     proof big.exponents_add(10, all_zeros, tens * height)
-    proof laws.power_grows(10, all_zeros, 10, all_zeros + tens * height)
-    proof laws.power_grows(10, tens * height, 10, all_zeros + tens * height)
-    prove if tens > 0 { power(10, tens * height) >= least_tall(max_exponent_digits) } by {
-      laws.power_grows(10, 1, 10, tens * height)
-    }
 
     spec all_zeros += tens * height
   }

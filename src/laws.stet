@@ -34,16 +34,11 @@ pub proof fn power_keeps_order(low: Int, high: Int, n: Int) {
 pub proof fn higher_power_has_higher_exponent(base: Int, low: Int, high: Int) {
   require base >= 2, high >= 0, power(base, low) <= power(base, high)
   claim low <= high
-
-  if low > high { power_grows(base, high + 1, base, low) }
 }
 
 pub proof fn eights_are_below_tens(n: Int) {
   require n >= 0
   claim power(2, 3 * n) <= power(10, n)
-
-  exponents_multiply(2, 3, n)
-  power_grows(power(2, 3), n, 10, n)
 }
 
 pub proof fn power_exceeds_exponent(n: Int) { claim power(2, n) > n }

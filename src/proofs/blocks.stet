@@ -6,11 +6,8 @@ proof fn top_block_bounds_above(coefficient: Int, tens: Int, below: Int, bits: I
   claim (coefficient * power(10, tens) + below).abs() < power(10, tens + (bits / 3 + 1))
 
   count = bits / 3 + 1
-  laws.power_grows(2, bits, 2, 3 * count)
   laws.eights_are_below_tens(count)
   big.exponents_add(10, count, tens)
-  laws.scaling_keeps_order(coefficient + 1, power(10, count), power(10, tens))
-  laws.scaling_keeps_order(1 - coefficient, power(10, count), power(10, tens))
 }
 
 proof fn ten_bits_reach_three_tens(bits: Int) {
@@ -18,13 +15,7 @@ proof fn ten_bits_reach_three_tens(bits: Int) {
   claim power(10, bits * 3 / 10) <= power(2, bits)
   decreases bits
 
-  if bits >= 10 {
-    ten_bits_reach_three_tens(bits - 10)
-    big.exponents_add(2, 10, bits - 10)
-    big.exponents_add(10, 3, (bits - 10) * 3 / 10)
-  } else {
-    prove power(10, bits * 3 / 10) <= power(2, bits) by { cases bits }
-  }
+  if bits >= 10 { ten_bits_reach_three_tens(bits - 10) }
 }
 
 proof fn top_block_bounds_below(coefficient: Int, tens: Int, below: Int, bits: Int) {
@@ -33,8 +24,6 @@ proof fn top_block_bounds_below(coefficient: Int, tens: Int, below: Int, bits: I
 
   ten_bits_reach_three_tens(bits)
   big.exponents_add(10, bits * 3 / 10, tens)
-  laws.scaling_keeps_order(power(10, bits * 3 / 10), coefficient, power(10, tens))
-  laws.scaling_keeps_order(1, coefficient, power(10, tens))
 }
 
 // A number that's rounded down twice ends up where it would if that were done at once.
@@ -44,8 +33,6 @@ proof fn cuts_combine(n: Int, first: Int, first_cut: Int, second: Int, second_cu
   claim is_cut(second, n, first_cut + second_cut)
 
   big.exponents_add(10, second_cut, first_cut)
-  laws.scaling_keeps_order(second * power(10, second_cut), first, power(10, first_cut))
-  laws.scaling_keeps_order(first + 1, (second + 1) * power(10, second_cut), power(10, first_cut))
 }
 
 proof fn cut_digits_count(n: Int, first: Int, dropped: Int) {
@@ -55,11 +42,7 @@ proof fn cut_digits_count(n: Int, first: Int, dropped: Int) {
 
   claim size >= 1 and power(10, dropped + size - 1) <= n < power(10, dropped + size)
 
-  prove first >= 1
   digits.length_is_set_by_powers(first, size)
   digits.length_is_set_by_powers(first, size - 1)
   big.exponents_add(10, size, dropped)
-  big.exponents_add(10, size - 1, dropped)
-  laws.scaling_keeps_order(power(10, size - 1), first, power(10, dropped))
-  laws.scaling_keeps_order(first + 1, power(10, size), power(10, dropped))
 }

@@ -188,7 +188,6 @@ proof fn start_is_a_cut(n: Int, count: Int) {
 
   digits.length_is_set_by_powers(n, count)
   digits.dividing_drops_digits(n, dropped)
-  decimal_back(n / power(10, dropped))
 }
 
 proof fn tens_add_zeros(core: Int, zeros: Int) {

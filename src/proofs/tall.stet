@@ -23,7 +23,6 @@ pub proof fn tall_exponent_is_highest(expression: Expression, outer: Int, limit:
     }
     :power(base, exponent) => {
       combined = outer * exponent.value()
-      laws.scaling_keeps_order(1, max(base.highest_exponent(), 1), combined)
       if is_tall(base, combined, limit) { tall_exponent_is_highest(base, combined, limit) }
     }
   }
@@ -54,10 +53,7 @@ proof fn powers_above_one(powers: [Power]) {
   claim product_value(powers) >= if powers.is_empty() { 1 } else { 2 }
   decreases powers.size
 
-  if powers.last() is some(last) {
-    powers_above_one(powers[..powers.size - 1])
-    laws.power_grows(2, 1, last.base.value(), last.exponent.value())
-  }
+  if powers.last() is some(last) { powers_above_one(powers[..powers.size - 1]) }
 }
 
 proof fn group_is_a_factor(groups: [Product], heights: [Height], at: Int, count: Int) {
