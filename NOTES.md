@@ -1,11 +1,10 @@
 # Notes
 
 ## Open questions
-- **Is a short sum too tall if one of its terms is?** With `--max-exponent-digits 2`, `2^100+1` is
-  both a sum of short numbers and a too-tall tower plus one. Here it acts as its value written out
-  would, and is answered in full. Only a limit below 7 can raise the question.
-- **Which is worked out first, a base or its exponent?** It only matters when both go below zero.
-  Here it's the base, so `(1-2)^(3-4)` is refused at character 3.
+- **Should `1,5` really be 15?** The ticket allows a comma between any two digits. But a
+  mathematician reads `6,02×10^23` with a decimal comma, `2,3,5` as a list and `1,000,00` as a slip,
+  so dropping those commas would break rule 6, which the ticket doesn't name. They're refused, and
+  README.md lists the groupings that are read. `1,500` is always fifteen hundred.
 
 ## Rules that must always hold
 1. The last digits that I'm shown are those of the full number, however tall the tower is.
@@ -20,6 +19,9 @@
    far a carry or borrow runs.
 8. I never get an answer if a subtraction goes below zero, and I'm never told that one does when it
    doesn't.
+9. An expression that I copy from an article gets the same answer as when I retype it with plain
+   digits, `*` and `-`.
+10. A refusal points to the right character of what I typed.
 
 ## Other rules
 - 0^0 is 1.
@@ -35,9 +37,16 @@
 - A sum keeps those first digits if it has just one such term, and isn't itself a factor or a base.
   So `10^10^10^10 + 10^10^10^10` and `2 * (10^10^10^10 - 1)` are simply too tall.
 - A too-tall length is never given in part.
+- A sum of short numbers acts as its value written out, even if a term's exponent is over the limit.
 - A sum or difference that's a little too long to be short may be treated as short too.
 - Subtractions are checked from left to right, and inner ones first. The first that's negative or
-  can't be told is the one that's named.
-- Numbers are plain decimal digits, with no sign, point or commas. A refusal names the character at
-  which the expression goes wrong, counting from 1.
-- A count of digits in an option is from 1 to a trillion.
+  can't be told is the one that's named. A base comes before its exponent.
+- Numbers are decimal digits, which commas may group, with no sign or point. A comma that isn't
+  between two digits is refused at that comma.
+- A number whose commas don't group its digits is refused at the comma after the longest start of it
+  that can be read. That's the first comma of `2,3,5` and the second of `1,000,00`.
+- `×` (U+00D7) means `*`, and `−` (U+2212) means `-`. The letter `x`, other dashes and spaces that
+  aren't ASCII are refused.
+- A refusal names the character at which the expression goes wrong, counting from 1. Each comma, `×`
+  and `−` counts as one.
+- A count of digits in an option is from 1 to a trillion, in plain digits.
