@@ -117,6 +117,16 @@ test "a subtraction is refused if it goes below zero, or if that can't be told" 
   })
 }
 
+test "a refusal counts each printed sign as one character" with scenarios {
+  with_tool(() => {
+    expect run_command("2×3−1−6") == refusal("character 6: the result is negative")
+    expect run_command("2×9^9^9^9−8^8^8^8")
+      == refusal("character 10: can't tell which side is larger, or by how much")
+    expect run_command("2×3−1x4") == refusal("character 6: expected +, -, * or ^")
+    expect run_command("2^−1") == refusal("character 3: expected a whole number or (")
+  })
+}
+
 test "a bad expression or option is refused" with scenarios {
   with_tool(() => {
     expect run_command("2/3")

@@ -1,7 +1,7 @@
 // Reads an expression from text.
 //
-//     sum     = product { ("+" | "-") product }
-//     product = tower { "*" tower }
+//     sum     = product { ("+" | "-" | "−") product }
+//     product = tower { ("*" | "×") tower }
 //     tower   = operand [ "^" tower ]
 //     operand = digits | "(" sum ")"
 import big { Nat }
@@ -21,8 +21,7 @@ pub fn parse(text: Str) -> Formula {
 
 fn parse_sum(edit input: Scanner) -> Formula {
   var sum = parse_product(edit input)
-  while input.eat_token("+") or input.eat_token("-") {
-    offset = input.offset() - 1
+  while eat_plus_or_minus(edit input) is some(offset) {
     term = parse_product(edit input)
     sum = if input.text[offset] == '+' { :sum(sum, term) } else { :difference(sum, term, offset) }
   }
@@ -33,7 +32,7 @@ fn parse_sum(edit input: Scanner) -> Formula {
 // This is inline so that a bracket takes less stack, as an argument can open 131,000 of them.
 inline fn parse_product(edit input: Scanner) -> Formula {
   var product = parse_tower(edit input)
-  while input.eat_token("*") { product = :product(product, parse_tower(edit input)) }
+  while eat_times(edit input) { product = :product(product, parse_tower(edit input)) }
   product
 }
 
@@ -54,3 +53,12 @@ fn parse_operand(edit input: Scanner) -> Formula {
 
   :number(number)
 }
+
+// Returns the offset at which the sign begins.
+fn eat_plus_or_minus(edit input: Scanner) -> Size? {
+  _ = input.skip_to_token()
+  offset = input.offset()
+  if input.eat("+") or input.eat("-") or input.eat("−") { offset } else { none }
+}
+
+fn eat_times(edit input: Scanner) -> Bool { input.eat_token("*") or input.eat_token("×") }

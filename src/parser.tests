@@ -18,6 +18,10 @@ test "sums and differences come after products, and go from left to right" {
   expect parse("5-3+1") == :sum(:difference(number(5), number(3), 1), number(1))
 }
 
+test "the printed signs multiply and subtract" {
+  expect parse("7\u{2212}2\u{d7}3") == :difference(number(7), :product(number(2), number(3)), 1)
+}
+
 test "spaces and leading zeros change nothing" {
   expect parse(" ( 007 ^\t2 ) * 3\n") == parse("7^2*3")
 }
@@ -45,7 +49,10 @@ test "anything else is refused, at the place where it goes wrong" {
   expect refusal("1.5") == "2: expected +, -, * or ^"
   expect refusal("1 000") == "3: expected +, -, * or ^"
   expect refusal("2(3)") == "2: expected +, -, * or ^"
-  expect refusal("2×3") == "2: expected +, -, * or ^"
+  expect refusal("2x3") == "2: expected +, -, * or ^"
+  expect refusal("2×3÷4") == "4: expected +, -, * or ^"
+  expect refusal("3\u{2013}2") == "2: expected +, -, * or ^"
+  expect refusal("−1") == "1: expected a whole number or ("
 }
 
 fn written(formula: Formula) -> Text {
@@ -101,11 +108,17 @@ fn can_be_finished(start: Str) -> Bool {
   ["", "1"].any(operand => read_by_splitting(start + operand + closing) is not none)
 }
 
-// Tries every text that begins with `start`, until it has gone wrong or is `longest` bytes long.
-fn try_every_text(start: Str, longest: Size) {
+// Spaces pad each plain sign to the size of the printed one, so that offsets stay the same.
+fn with_plain_signs(text: Str) -> Text { text.replace("×", "* ").replace("−", "-  ") }
+
+// Tries every text of digits and `symbols` that begins with `start`, until it has gone wrong or is
+// `longest` characters long.
+fn try_every_text(start: Str, symbols: Str, longest: Size) {
+  plain = with_plain_signs(start)
+  length = start.char_count()
   found: Formula? = parse(start) catch e {
-    if not can_be_finished(start) {
-      expect e.offset == start.size - 1
+    if not can_be_finished(plain) {
+      expect start[e.offset..].char_count() == 1
       return
     }
 
@@ -113,15 +126,17 @@ fn try_every_text(start: Str, longest: Size) {
     none
   }
 
-  expect found == read_by_splitting(start)
-  if start.size == longest { return }
+  expect found == read_by_splitting(plain)
+  if length == longest { return }
 
   // A digit shows its position, so that no two operands are alike.
-  for next in ["{start.size}"[..], "+", "-", "*", "^", "(", ")", " "] {
-    try_every_text(start + next, longest)
-  }
+  for next in "{length}{symbols}".chars { try_every_text("{start}{next}", symbols, longest) }
 }
 
 test "every short text is read as a mathematician would, or refused where it goes wrong" {
-  try_every_text("", 8)
+  try_every_text("", "+-*^() ", 8)
+}
+
+test "so is every short text that mixes printed signs with plain ones" {
+  try_every_text("", "+-−*×^() ", 7)
 }
