@@ -92,6 +92,21 @@ test "record primes, and other long sums" with scenarios {
   })
 }
 
+test "numbers are taken as articles print them" with scenarios {
+  with_tool(() => {
+    expect run_command("'2^136,279,841 − 1'")
+      == answer("41,024,320 digits", "88169432750383326555...", "...55076706219486871551")
+    expect run_command("'28,433 × 2^7,830,457 + 1'")
+      == answer("2,357,207 digits", "77728390724473483937...", "...00994790198739992577")
+    expect run_command("7^1,000,000,000,000 -f 5 -l 15")
+      == answer("845,098,040,015 digits", "18064...", "...600000000000001")
+    expect run_command("2,996,863,034,895×2^1290000-1")
+      == answer("388,342 digits", "14827687709931822044...", "...56974295676637675519")
+    expect run_command("1,000,005−2×1,000−3*1,000") == answer("6 digits", "995005", "995005")
+    expect run_command("845,098,040,015") == answer("12 digits", "845098040015", "845098040015")
+  })
+}
+
 test "a sum says what it can if it's too tall or too close to call" with scenarios {
   with_tool(() => {
     too_tall = "unknown, as the tower is too tall (an exponent has more than 1,000,000 digits)"
@@ -117,12 +132,16 @@ test "a subtraction is refused if it goes below zero, or if that can't be told" 
   })
 }
 
-test "a refusal counts each printed sign as one character" with scenarios {
+test "a refusal counts each comma and printed sign as one character" with scenarios {
   with_tool(() => {
     expect run_command("2×3−1−6") == refusal("character 6: the result is negative")
     expect run_command("2×9^9^9^9−8^8^8^8")
       == refusal("character 10: can't tell which side is larger, or by how much")
     expect run_command("2×3−1x4") == refusal("character 6: expected +, -, * or ^")
+    expect run_command("1,000×2−2,001") == refusal("character 8: the result is negative")
+    expect run_command("2^1,000,") == refusal("character 8: expected +, -, * or ^")
+    expect run_command("1,000−2×1,5")
+      == refusal("character 10: expected commas that group a whole number, as in 1,000,000")
     expect run_command("2^−1") == refusal("character 3: expected a whole number or (")
   })
 }
@@ -133,6 +152,15 @@ test "a bad expression or option is refused" with scenarios {
       == CommandResult { exit_code: 2, stderr: "ends: character 2: expected +, -, * or ^\n" }
     for arguments in ["", "2 3", "-2", "2 --first 0", "2 --last -1", "2 --last 1000000000001"] {
       result = run_command(arguments)
+      expect result.exit_code == 2 and result.stdout == ""
+    }
+  })
+}
+
+test "a count in an option has no commas" with scenarios {
+  with_tool(() => {
+    for option in ["--first", "--last", "--max-exponent-digits"] {
+      result = run_command("2 {option} 1,000")
       expect result.exit_code == 2 and result.stdout == ""
     }
   })

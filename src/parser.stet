@@ -3,7 +3,8 @@
 //     sum     = product { ("+" | "-" | "−") product }
 //     product = tower { ("*" | "×") tower }
 //     tower   = operand [ "^" tower ]
-//     operand = digits | "(" sum ")"
+//     operand = number | "(" sum ")"
+//     number  = digits { "," digits }
 import big { Nat }
 import scan { Scanner }
 import system
@@ -48,10 +49,43 @@ fn parse_operand(edit input: Scanner) -> Formula {
     return inner
   }
 
-  number = Nat.parse_decimal(input.eat_word(digits), system.no_limit)
-    else fail input.error("expected a whole number or (")
+  :number(parse_number(edit input))
+}
 
-  :number(number)
+fn parse_number(edit input: Scanner) -> Nat {
+  _ = input.skip_to_token()
+  start = input.offset()
+  while not input.eat_while(digits).is_empty() and input.rest.bytes is [',', '0'..='9', ..] {
+    _ = input.eat(",")
+  }
+
+  groups = input.text_since(start).split(',').list()
+  count = groups_in_number(groups)
+  if count < groups.size {
+    comma = start + groups[..count].join(",").size
+    fail input.error_at(comma, "expected commas that group a whole number, as in 1,000,000")
+  }
+
+  Nat.parse_decimal(groups.join(""), system.no_limit)
+    else fail input.error("expected a whole number or (")
+}
+
+// How many of the groups, from the first, a mathematician would read as one whole number. They may
+// go in threes, in India's twos before a three (12,34,567), or all in a wider size (1,0000,0000).
+fn groups_in_number(groups: [Str]) -> Size {
+  [first, second, ..] = groups else return groups.size
+  width = max(second.size, 3)
+
+  // With no second comma, 0,500 and 1234,567 and 3,1416 are decimal fractions.
+  is_thousands = width == 3 and first.size <= 3 and first != "0"
+  var count = 1
+  for at in 1..groups.size {
+    if width == 3 and groups[at].size == 2 { continue }
+    if groups[at].size != width { break }
+    if is_thousands or at > 1 { count = at + 1 }
+  }
+
+  count
 }
 
 // Returns the offset at which the sign begins.

@@ -55,6 +55,59 @@ test "anything else is refused, at the place where it goes wrong" {
   expect refusal("−1") == "1: expected a whole number or ("
 }
 
+test "a comma that isn't between two digits is refused at that comma" {
+  expect refusal(",7") == "1: expected a whole number or ("
+  expect refusal("2^,100") == "3: expected a whole number or ("
+  expect refusal("7,") == "2: expected +, -, * or ^"
+  expect refusal("1, 000") == "2: expected +, -, * or ^"
+  expect refusal("1 ,000") == "3: expected +, -, * or ^"
+  expect refusal("1,,000") == "2: expected +, -, * or ^"
+  expect refusal("(1),000") == "4: expected +, -, * or ^"
+  expect refusal("(1,000,)") == "7: expected +, -, *, ^ or )"
+}
+
+test "commas that group digits change nothing, wherever the number stands" {
+  grouped = each("1,000", "999,000,001", "007,000", "1000,000,000", "12,34,567", "1,0000,0000")
+  text = "{grouped}^{grouped} * ( {grouped}+1000)"
+  expect parse(text) == parse(text.replace(",", ""))
+}
+
+const ungrouped = "expected commas that group a whole number, as in 1,000,000"
+
+test "a decimal fraction, a list or a slip is never taken for a whole number" {
+  expect refusal(each("1,5", "6,02×10^23", "0,500", "3,1416", "2,3,5")) == "2: {ungrouped}"
+  expect refusal(each("1234,567", "4^ 0,5")) == "5: {ungrouped}"
+  expect refusal(each("1,000,00", "1,000,0000", "1,000,5,000")) == "6: {ungrouped}"
+}
+
+fn is_whole_number(text: Str) -> Bool {
+  sizes = text.split(',').map(group => group.size)
+  match sizes {
+    [_] => true
+    [before, after] => before <= 3 and after == 3 and not text.starts_with("0,")
+    else => {
+      rest = sizes[1..]
+      (rest.last() == 3 and rest.all(size => size is 2 | 3))
+        or (rest[0] > 3 and rest.min() == rest.max())
+    }
+  }
+}
+
+test "every short grouping is read, or refused after the longest start that can be" {
+  var text: Text = each("0", "1", "12", "123", "1234", "12345")
+  var readable = text.size
+  for _ in 0..each(1..=4) {
+    text.add(",{"67890"[..each(1..=5)]}")
+    if is_whole_number(text) { readable = text.size }
+  }
+
+  if readable == text.size {
+    expect written(parse(text)) == text.replace(",", "").trim_prefix("0")
+  } else {
+    expect refusal(text) == "{readable + 1}: {ungrouped}"
+  }
+}
+
 fn written(formula: Formula) -> Text {
   match formula {
     :number(n) => n.decimal()
