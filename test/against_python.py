@@ -8,6 +8,7 @@ import decimal
 import math
 import os
 import random
+import re
 import subprocess
 import sys
 
@@ -222,6 +223,26 @@ def check_sum(expression, first_count, last_count):
     return "long" if length > 1_000_000 else "short"
 
 
+def as_printed(token):
+    form = f"{int(token):,}" if token.isdigit() else {"*": "×", "-": "−"}.get(token, token)
+    return rng.choice([form, form, token]) + rng.choice(["", " "])
+
+
+def check_printed(text):
+    """Compares a plain text with an article's form of it, and returns the reason for any refusal."""
+    tokens = re.findall(r"\d+|.", text)
+    printed = [as_printed(token) for token in tokens]
+    code, answer, error = run(text)
+    reason = None
+    if code != 0:
+        position, reason = re.fullmatch(r"ends: character (\d+): (.*)\n", error).groups()
+        before = len(re.findall(r"\d+|.", text[: int(position) - 1]))
+        error = f"ends: character {len(''.join(printed[:before])) + 1}: {reason}\n"
+
+    assert run("".join(printed)) == (code, answer, error), printed
+    return reason
+
+
 def any_term(length):
     """Returns a small number, or a power that has about `length` digits."""
     if rng.random() < 0.25:
@@ -311,3 +332,12 @@ for _ in range(200):
     too_tall = "unknown, as the tower is too tall (an exponent has more than 1,000,000 digits)"
     expected = f"length: unknown\nfirst:  {too_tall}\nlast:   ...{last}\n"
     assert run(written(expression), "--last", 40) == (0, expected, ""), expression
+
+# An article's form gets the same answer, or is refused at the same token. A third have a slip.
+kinds = collections.Counter()
+for length in [5, 60, 10**8, 10**12] * 150:
+    text = written(any_sum(3, length))
+    at = rng.randint(1, len(text))
+    slip = rng.choice("x()") if rng.random() < 1 / 3 else ""
+    kinds[check_printed(text[:at] + slip + text[at:])] += 1
+assert len(kinds) >= 5 and min(kinds[None], kinds["the result is negative"]) >= 100, kinds

@@ -104,3 +104,16 @@ expect_answer unknown "$too_tall" '...04575627262464195387' \
 steps="$(repeat '(' 2000)4$(repeat '^2-2)' 2000)"
 expect_refusal "character 12002: can't tell which side is larger, or by how much" \
   "$steps-($steps-1)"
+
+# These fill an argument with commas and printed signs.
+expect_answer '96,003 digits' "$nines..." "...$nines" "999$(repeat ,999 32000)"
+expect_answer '43,001 digits' '10000000000000000000...' '...00000000000000000000' \
+  "$(repeat '1×' 43000)10^43,000"
+expect_refusal 'character 64005: the result is negative' "31,999$(repeat '−1' 32000)"
+ungrouped='expected commas that group a whole number, as in 1,000,000'
+expect_refusal "character 128002: $ungrouped" "1$(repeat ,000 32000),00"
+expect_refusal "character 2: $ungrouped" "1$(repeat ,1 65000)"
+
+# A length that was printed can be pasted back in.
+length=$("$PROGRAM" '10^10^90000-1' --full-length | awk 'NR == 1 { print $2 }')
+expect_answer '1 digit' 0 0 "$length − 10^90,000"
