@@ -17,7 +17,7 @@ Gives the first digits, last digits and length of numbers that are too large to 
     first:  unknown, as the tower is too tall (an exponent has more than 1,000,000 digits)
     last:   ...1045865289
 
-    $ ends '2^136279841-1'
+    $ ends '2^136,279,841 − 1'
     length: 41,024,320 digits
     first:  88169432750383326555...
     last:   ...55076706219486871551
@@ -27,6 +27,12 @@ Build it with `stet build -o tmp/ends`.
 An expression has whole numbers, `+`, `-`, `*`, `^` and parentheses. Put it in quotes, to keep the
 shell away from it. Powers come before products, and a tower is worked out from the top, so `2^3^4`
 is `2^81`. Sums and differences come last, and go from left to right. A number has no sign.
+
+You can paste an expression from an article: `×` means `*`, `−` means `-`, and commas may group the
+digits of any number in it. The groups after the first go in threes, in India's twos before a three
+(`12,34,567`), or all in one wider size (`1,0000,0000`). Other commas are refused, since `1,5`,
+`2,3,5` and `1,000,00` aren't whole numbers. So is a number's only comma if it reads as a decimal
+point and not as thousands, as in `0,500`, `1234,567` or `3,1416`. Counts in options have no commas.
 
 | Option | What it sets |
 |-|-|
@@ -107,7 +113,10 @@ The proofs start from the expression and the options as they were read, and are 
 that do get printed. So these are only tested:
 - **Reading the expression and the options,** and wording a refusal. Every text of up to 8
   characters, made of numbers, operators, brackets and spaces, is compared with a second reader, as
-  far as its first mistake.
+  far as its first mistake. So is every text of up to 7 with `×` and `−` too, and every way to
+  size up to five groups of up to five digits.
+- **That commas, `×` and `−` change no answer, and that a refusal points to the right character.**
+  600 expressions, some with slips, are run in both forms and compared.
 - **That sums within the limits above are answered.** The proofs would let any subtraction be
   refused with "can't tell", and any long sum be too close to call. Whole answers are compared with
   Python's, and with numbers written out, and are tried where 1,000 digits cancel.

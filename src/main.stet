@@ -14,6 +14,7 @@ const negative = "the result is negative"
 const unclear = "can't tell which side is larger, or by how much"
 
 // Gives the length, first digits and last digits of a number that's too large to write out.
+// Commas may group digits, × means * and − means -, as in '28,433 × 2^7,830,457 + 1'.
 data Options {
   expression: Text,  // whole numbers with +, -, *, ^ and parentheses, as in '3 * 7^10^12 - 1'
   first: DigitCount = 20,  // how many first digits to give

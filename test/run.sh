@@ -14,6 +14,7 @@ repeat() { awk -v text="$1" -v count="$2" 'BEGIN { while (count--) printf "%s", 
 
 "$PROGRAM" --help | grep -q usage
 "$PROGRAM" --help | grep -qF '+, -, *, ^'
+"$PROGRAM" --help | grep -qF 'Commas may group digits, × means * and − means -'
 
 code=0
 "$PROGRAM" '2 / 3' 2> err || code=$?
