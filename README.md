@@ -102,27 +102,28 @@ Proved, for any expression and options, given that the library's big numbers and
   - Dots stand just where digits are left out, and a shortened length has the right two ends and
     the right count.
 - **No answer is printed if a subtraction goes below zero,** wherever it stands. A result is only
-  called negative at the first subtraction that does. An expression with no `-` that has been read
-  is never refused.
+  called negative at the first subtraction that does. An expression with no subtraction is only
+  refused if it can't be read.
 - A tower is only called too tall if an exponent, or a product of nested ones, really is over the
-  limit. Only an expression with a `+` or `-` outside its exponents is called too close. Either way,
-  the number is too long to be shown whole at either end, and the last digits are given.
-- The search for last digits never goes on forever. How long it takes isn't proved.
+  limit. Only an expression with a sum or difference outside its exponents is called too close. In
+  both cases the number is longer than the digits asked for, and its last digits are still given.
+- The search for last digits never goes on forever. But they're only printed once the rest of the
+  answer is ready, and nothing is proved about how long an answer takes.
 
 The proofs start from the expression and the options as they were read, and are about the answers
 that do get printed. So these are only tested:
 - **Reading the expression and the options,** and wording a refusal. Every text of up to 8
   characters, made of numbers, operators, brackets and spaces, is compared with a second reader, as
-  far as its first mistake. So is every text of up to 7 with `×` and `−` too, and every way to
-  size up to five groups of up to five digits.
+  far as its first mistake. So is every text of up to 7 that may also have `×` and `−`. Commas are
+  tried in every pattern of up to five groups, with up to five digits in each.
 - **That commas, `×` and `−` change no answer, and that a refusal points to the right character.**
   600 expressions, some with slips, are run in both forms and compared.
 - **That sums within the limits above are answered.** The proofs would let any subtraction be
   refused with "can't tell", and any long sum be too close to call. Whole answers are compared with
   Python's, and with numbers written out, and are tried where 1,000 digits cancel.
-- **That the search for first digits ends.** It's proved to use logarithms only for a number that's
-  longer than the digits asked for and doesn't end in 0. That more places then bring the bounds
-  together is tested, right beside the points where a digit changes too.
+- **That an answer comes at all.** Working out sums, checking subtractions and searching for first
+  digits aren't proved to end. That search is tested on its hardest cases too, where a number lies
+  right beside a change in its first digits.
 - **Which towers over the limit are answered anyway,** such as `3 * 10^10^10^10` and
   `1^9^9^9^9 * 7^100`, and that the rest are given up on. Whole answers are compared with Python's,
   for bracketed bases, tall towers, and exponents on both sides of the limit.
