@@ -50,3 +50,46 @@ These are gaps that README.md or NOTES.md names. I tried each.
   digits, when I stopped them after 20 seconds.
 - **Should equal long terms cancel?** `2^10^12-2^10^12` is 0, but `2^10^12-2^1,000,000,000,000` and
   `2^136279841-(2^136279841-1)` are refused with "can't tell which side is larger".
+
+## 2027-01-07, a second look, at 3c06c1b
+The code hasn't changed since the review above, so its bugs stand. I found one panic and two more
+slow cases, but no wrong digit, length or "negative". I tried:
+- 600 random differences in which up to 996 digits cancel, then raised, multiplied or added to, with
+  various `-f` and `-l`. All three lines, or the refusal and its character, matched Python's.
+- 600 random sums, differences and products of numbers with 1,000,000 to 1,254,000 digits, where
+  short turns into long, against exact arithmetic. 599 matched, and one got an allowed "can't tell".
+- About 160 by hand: ways to write options, white space, raised exponent limits, millions of digits
+  at either end, products of Mersenne and Fermat numbers, and recurrences 20,000 deep. All
+  41,024,320 digits of the record prime match Python's.
+
+### Bugs, worst first
+Times are for `stet build`'s program, run alone. `7^7^7^7` took 1.4 seconds, where README.md says 3.
+
+1. **A sum in which huge terms cancel can panic, or run on as its memory grows.** Few readers would
+   meet this: I built the inputs from the code, and saw it only where about 1,112,000 digits remain.
+   - Input: with S for `(10^10^100+10^1111113+10^10+10^20+10^30+10^40+10^50+10^60+10^70+10^80-10^10^100)`,
+     `ends '7^(S*1+1)'`, or `ends 'S*1+1' -l 1000000`.
+   - Right: "too tall" with `last:   ...68589642000000000007` for the first, as it gives without the
+     two `10^10^100`, and 1,111,114 digits for the second, as it gives without `-l`. At worst,
+     README.md allows "can't tell" or "too close to call".
+   - Seen: exit 101 for both, with `Panic at src/exact.stet:41 "a term fits in memory"`. So does
+     `7^(S*2+3^2330645)` with `10^1112000` for `10^1111113`. With `10^10^12` for `10^10^100`, the
+     first had printed nothing and taken 795 MB when I stopped it after 10 seconds.
+2. **The first half of the record prime takes two minutes, though all of it takes 11 seconds.**
+   - Input: `ends '2^136279841-1' -f 20000000`.
+   - Right: an answer in about the time of `-f 41024320`, which prints those digits and the rest.
+   - Seen: an answer after 129 seconds.
+3. **A sum pays for the same long exponent in every term.**
+   - Input: `ends "$(seq -f '%g^7^7^7' -s + 100)"`, which is `1^7^7^7+…+100^7^7^7`. Unlike the first
+     bug of the review above, its powers are all far from short.
+   - Right: an answer in seconds. README.md adds a few for each *different* exponent of that length,
+     and there's just one. The product of the same 100 terms takes 2.3 seconds.
+   - Seen: an answer after 109 seconds.
+
+### For the owner to decide
+- **Does "a short number times a power of ten" go by a term's value, or by how it's written?**
+  `(10^(10^12+1))^10^7-1` is answered in full. The same number as `(5*10^10^12+5*10^10^12)^10^7-1`
+  is too close to call, with no length. If it goes by value, that breaks README.md's second limit.
+- **Should a too-tall tower minus a far smaller long number be answered?** `9^9^9^9-10^10^903000`
+  gets its last digits, but `9^9^9^9-10^10^904000` is refused with "can't tell which side is
+  larger". README.md allows that, since it promises only "minus a short number".
