@@ -146,6 +146,17 @@ test "a refusal counts each comma and printed sign as one character" with scenar
   })
 }
 
+test "a number that has lost a digit is refused" with scenarios {
+  with_tool(() => {
+    ungrouped = "expected commas that group a whole number, as in 1,000,000"
+    expect run_command("2,996,863,34,895×2^1290000-1") == refusal("character 10: {ungrouped}")
+    expect run_command("1,000,00,000") == refusal("character 6: {ungrouped}")
+    expect run_command("2^136,27,841−1") == refusal("character 6: {ungrouped}")
+    expect run_command("1234,567,890") == refusal("character 5: {ungrouped}")
+    expect run_command("00,125") == refusal("character 3: {ungrouped}")
+  })
+}
+
 test "a bad expression or option is refused" with scenarios {
   with_tool(() => {
     expect run_command("2/3")
