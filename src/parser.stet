@@ -70,9 +70,23 @@ fn parse_number(edit input: Scanner) -> Nat {
     else fail input.error("expected a whole number or (")
 }
 
-// How many of the groups, from the first, a mathematician would read as one whole number. They may
-// go in threes, in India's twos before a three (12,34,567), or all in a wider size (1,0000,0000).
+// Whether the first `count` groups make one whole number. Those after the first may go in threes,
+// in India's twos before a three (12,34,567), or all in a wider size (1,0000,0000).
+spec fn are_one_number(groups: [Str], count: Int) -> Bool {
+  if count <= 1 or count > groups.size { return count <= 1 }
+
+  width = groups[1].size
+  in_threes = every at in 1..count { groups[at].size == 3 }
+  in_twos = groups[count - 1].size == 3 and every at in 1..count - 1 { groups[at].size == 2 }
+  in_wider = count >= 3 and width > 3 and every at in 1..count { groups[at].size == width }
+  (in_threes or in_twos or in_wider) and groups[0].size <= width and not groups[0].starts_with("0")
+}
+
+// How many of the groups, from the first, a mathematician would read as one whole number.
 fn groups_in_number(groups: [Str]) -> Size {
+  claim are_one_number(groups, result)
+  claim every count in result + 1..=groups.size { not are_one_number(groups, count) }
+
   [first, second, ..] = groups else return groups.size
   width = max(second.size, 3)
 

@@ -82,19 +82,29 @@ test "a decimal fraction, a list or a slip is never taken for a whole number" {
 
 fn is_whole_number(text: Str) -> Bool {
   sizes = text.split(',').map(group => group.size)
-  match sizes {
-    [_] => true
-    [before, after] => before <= 3 and after == 3 and not text.starts_with("0,")
-    else => {
-      rest = sizes[1..]
-      (rest.last() == 3 and rest.all(size => size is 2 | 3))
-        or (rest[0] > 3 and rest.min() == rest.max())
-    }
+  [first, second, ..] = sizes else return true
+  rest = sizes[1..]
+  is_even = rest.min() == rest.max() and (second == 3 or (second > 3 and rest.size >= 2))
+  is_indian = rest.last() == 3 and rest[..rest.size - 1].all(size => size == 2)
+  (is_even or is_indian) and first <= second and not text.starts_with("0")
+}
+
+type Leading = Int where 1 <= it <= 999
+type MoreGroups = Int where 2 <= it <= 30
+
+test "no number in threes is read once a group after its second has lost a digit" (
+  first: Leading,
+  count: MoreGroups,
+) {
+  for before in 1..count {
+    start = "{first}{",034".repeat(before)}"
+    text = "{start},34{",895".repeat(count - before - 1)}"
+    expect refusal(text) == "{start.size + 1}: {ungrouped}"
   }
 }
 
 test "every short grouping is read, or refused after the longest start that can be" {
-  var text: Text = each("0", "1", "12", "123", "1234", "12345")
+  var text: Text = each("0", "00", "012", "1", "12", "123", "1234", "12345")
   var readable = text.size
   for _ in 0..each(1..=4) {
     text.add(",{"67890"[..each(1..=5)]}")
@@ -102,7 +112,7 @@ test "every short grouping is read, or refused after the longest start that can 
   }
 
   if readable == text.size {
-    expect written(parse(text)) == text.replace(",", "").trim_prefix("0")
+    expect written(parse(text)) == text.replace(",", "")
   } else {
     expect refusal(text) == "{readable + 1}: {ungrouped}"
   }
