@@ -1,10 +1,7 @@
 # Notes
 
 ## Open questions
-- **Should `1,5` really be 15?** The ticket allows a comma between any two digits. But a
-  mathematician reads `6,02×10^23` with a decimal comma, `2,3,5` as a list and `1,000,00` as a slip,
-  so dropping those commas would break rule 6, which the ticket doesn't name. They're refused, and
-  README.md lists the groupings that are read. `1,500` is always fifteen hundred.
+None.
 
 ## Rules that must always hold
 1. The last digits that I'm shown are those of the full number, however tall the tower is.
@@ -22,6 +19,8 @@
 9. An expression that I copy from an article gets the same answer as when I retype it with plain
    digits, `*` and `-`.
 10. A refusal points to the right character of what I typed.
+11. A number with commas is read only if its groups follow the rule in README.md, and is otherwise
+    refused at the right comma.
 
 ## Other rules
 - 0^0 is 1.

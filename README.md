@@ -29,10 +29,13 @@ shell away from it. Powers come before products, and a tower is worked out from 
 is `2^81`. Sums and differences come last, and go from left to right. A number has no sign.
 
 You can paste an expression from an article: `×` means `*`, `−` means `-`, and commas may group the
-digits of any number in it. The groups after the first go in threes, in India's twos before a three
-(`12,34,567`), or all in one wider size (`1,0000,0000`). Other commas are refused, since `1,5`,
-`2,3,5` and `1,000,00` aren't whole numbers. So is a number's only comma if it reads as a decimal
-point and not as thousands, as in `0,500`, `1234,567` or `3,1416`. Counts in options have no commas.
+digits of any number in it.
+
+The groups after a number's first are all threes, or India's twos and then one last three, or at
+least two of one wider size (`1,0000,0000`). The first group is no longer than the second, and
+doesn't start with 0. Other commas are refused, as in `1,5`, `3,1416`, `00,125`, `1234,567,890` and
+`1,000,00,000`. That can't catch every slip or decimal comma: `12,34,567` and `6,022` are read as
+whole numbers, whatever was meant. Counts in options have no commas.
 
 | Option | What it sets |
 |-|-|

@@ -88,18 +88,17 @@ fn groups_in_number(groups: [Str]) -> Size {
   claim every count in result + 1..=groups.size { not are_one_number(groups, count) }
 
   [first, second, ..] = groups else return groups.size
-  width = max(second.size, 3)
+  width = second.size
+  if first.size > width or first.starts_with("0") { return 1 }
 
-  // With no second comma, 0,500 and 1234,567 and 3,1416 are decimal fractions.
-  is_thousands = width == 3 and first.size <= 3 and first != "0"
-  var count = 1
-  for at in 1..groups.size {
-    if width == 3 and groups[at].size == 2 { continue }
-    if groups[at].size != width { break }
-    if is_thousands or at > 1 { count = at + 1 }
+  var end = 2
+  while end < groups.size and groups[end].size == width { end += 1 }
+  match width {
+    2 if end < groups.size and groups[end].size == 3 => end + 1
+    3 => end
+    _ if width > 3 and end >= 3 => end  // With no second comma, 3,1416 is a decimal fraction.
+    else => 1
   }
-
-  count
 }
 
 // Returns the offset at which the sign begins.

@@ -67,7 +67,7 @@ test "a comma that isn't between two digits is refused at that comma" {
 }
 
 test "commas that group digits change nothing, wherever the number stands" {
-  grouped = each("1,000", "999,000,001", "007,000", "1000,000,000", "12,34,567", "1,0000,0000")
+  grouped = each("1,000", "999,000,001", "6,022", "12,34,567", "1,0000,0000")
   text = "{grouped}^{grouped} * ( {grouped}+1000)"
   expect parse(text) == parse(text.replace(",", ""))
 }
@@ -76,7 +76,8 @@ const ungrouped = "expected commas that group a whole number, as in 1,000,000"
 
 test "a decimal fraction, a list or a slip is never taken for a whole number" {
   expect refusal(each("1,5", "6,02×10^23", "0,500", "3,1416", "2,3,5")) == "2: {ungrouped}"
-  expect refusal(each("1234,567", "4^ 0,5")) == "5: {ungrouped}"
+  expect refusal("007,000") == "4: {ungrouped}"
+  expect refusal(each("1234,567", "4^ 0,5", "1000,000,000")) == "5: {ungrouped}"
   expect refusal(each("1,000,00", "1,000,0000", "1,000,5,000")) == "6: {ungrouped}"
 }
 
