@@ -119,6 +119,15 @@ test "a sum says what it can if it's too tall or too close to call" with scenari
   })
 }
 
+test "huge terms that cancel aren't written out" with scenarios {
+  with_tool(() => {
+    too_tall = "unknown, as the tower is too tall (an exponent has more than 1,000,000 digits)"
+    small = "10^10+10^20+10^30+10^40+10^50+10^60+10^70+10^80"
+    expect run_command("7^((10^10^100+10^1111113+{small}-10^10^100)*1+1)")
+      == answer("unknown", too_tall, "...68589642000000000007")
+  })
+}
+
 fn refusal(message: Str) -> CommandResult {
   CommandResult { exit_code: 2, stderr: "ends: {message}\n" }
 }

@@ -88,6 +88,17 @@ expect_answer \
   '10000000000000000000...' '...00000000000000000000' \
   '10^(10^10^12+10^1500000-10^10^12)' --max-exponent-digits 2000000
 
+# What's left here is only just long, and the terms that cancel are too long to write out.
+small=10^10+10^20+10^30+10^40+10^50+10^60+10^70+10^80
+for huge in 10^10^100 10^10^12; do
+  expect_answer unknown "$too_tall" '...68589642000000000007' \
+    "7^(($huge+10^1111113+$small-$huge)*1+1)"
+  expect_answer unknown "$too_tall" '...10315050280750512343' \
+    "7^(($huge+10^1112000+$small-$huge)*2+3^2330645)"
+  expect_answer '1,111,114 digits' '10000000000000000000...' \
+    "...$(repeat 0 999919)$(repeat 1000000000 8)1" "($huge+10^1111113+$small-$huge)*1+1" -l 1000000
+done
+
 # These fill an argument with sums of each shape.
 expect_answer '5 digits' 32001 32001 "$(repeat '(1+' 32000)1$(repeat ')' 32000)"
 expect_answer '1,000,000,000,000 digits' "$nines..." '...99999999999999935000' \
