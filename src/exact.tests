@@ -16,6 +16,31 @@ test "so is that of a sum or a difference" (a: Sample, operator: Operator, b: Sa
   if value.bit_length() > 1 { expect evaluate(sum, value.bit_length() - 1) is none }
 }
 
+type Zeros = Int where 1 <= it <= 1000
+type Step = add | add_to | multiply | raise
+
+// Each sum has a bound on its length, which may be far too low, as it comes from rounded numbers.
+test "terms that cancel aren't written out, whatever is made of what's left" (
+  zeros: Zeros,
+  steps: [(Sample, Step); 3],
+) {
+  left_over = parse("10^{zeros}")
+  huge = parse("10^10^100")
+  with_huge: Expression = :sum(Sum(huge, :plus, left_over, 0))
+  var expression: Expression = :sum(Sum(with_huge, :minus, huge, 3 * zeros))
+  for (sample, step) in steps {
+    other: Expression = :sum(Sum(sample.expression(), :plus, parse("1"), 0))
+    expression = match step {
+      :add => :sum(Sum(expression, :plus, other, 0))
+      :add_to => :sum(Sum(other, :plus, expression, 0))
+      :multiply => :product(expression, other)
+      :raise => :power(expression, other)
+    }
+
+    expect evaluate(expression, 3 * zeros) is none
+  }
+}
+
 test "a tower is given up on" {
   expect evaluate(parse("9^9^9^9"), 1000) is none
   expect evaluate(parse("2^2^64"), 1000) is none

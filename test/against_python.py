@@ -341,3 +341,15 @@ for length in [5, 60, 10**8, 10**12] * 150:
     slip = rng.choice("x()") if rng.random() < 1 / 3 else ""
     kinds[check_printed(text[:at] + slip + text[at:])] += 1
 assert len(kinds) >= 5 and min(kinds[None], kinds["the result is negative"]) >= 100, kinds
+
+# Huge terms that cancel change nothing, even where what's left is on the line between short and long.
+for _ in range(60):
+    zeros = rng.choice([1_111_111, 1_111_112, 1_111_113, 1_111_114, 1_112_000, 1_114_000])
+    left_over = "+".join(f"10^{n}" for n in [zeros, *range(10, rng.choice([20, 100, 100]), 10)])
+    alike = f"3^{int(zeros / math.log10(3))}"
+    step = rng.choice(["*1", "*2", "^1"]) + rng.choice(["+1", "+1", "-1", f"+{alike}"])
+    form, *options = rng.choice([["7^({})"], ["7^({})"], ["{}", "-l", 1_000_000], ["({})^2"]])
+    huge = rng.choice(["10^10^100", "3*10^10^20"])
+    plain = run(form.format(f"({left_over}){step}"), *options)
+    cancelled = run(form.format(f"({huge}+{left_over}-{huge}){step}"), *options)
+    assert cancelled[:2] == plain[:2] and plain[0] in (0, 2), (form, huge, left_over, step)
