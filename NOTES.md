@@ -21,6 +21,7 @@ None.
 10. A refusal points to the right character of what I typed.
 11. A number with commas is read only if its groups follow the rule in README.md, and is otherwise
     refused at the right comma.
+12. Huge terms that cancel never crash the command, or make it try to write them out.
 
 ## Other rules
 - 0^0 is 1.

@@ -7,9 +7,9 @@ import ./naturals { is_one, nat, subtract, to_int }
 // An exponent with more bits than this is above any `max_bits`.
 const max_exponent_bits = 64
 
-// Returns the expression's value, or none if it has more than `max_bits` bits. Outside a sum, no
-// base on the way has more than twice that many, and no exponent more than 128, so this is quick to
-// give up on a tower.
+// Returns the expression's value, or none if it has more than `max_bits` bits. Outside a
+// difference, no base on the way has more than twice that many, and no exponent more than 128, so
+// this is quick to give up on a tower.
 pub fn evaluate(expression: Expression, max_bits: Size) -> Nat? {
   require max_bits >= 1
   claim stands_for(result, expression.value(), max_bits)
@@ -32,15 +32,23 @@ pub spec fn stands_for(found: Nat?, value: Int, max_bits: Int) -> Bool {
 }
 
 fn evaluate_sum(sum: Sum, max_bits: Size) -> Nat? {
+  require max_bits >= 1
   claim stands_for(result, sum.operator.apply(sum.left.value(), sum.right.value()), max_bits)
 
   proof big.power_of_two_is_monotonic(min(max_bits, sum.least_bits), sum.least_bits)
   if max_bits <= sum.least_bits { return none }
 
-  // Terms of any length could cancel, so there's no limit to put on them.
+  // A term is no larger than its sum. With no limit, it could be a difference of huge terms.
+  if sum.operator is :plus {
+    total = (try evaluate(sum.left, max_bits)).add(try evaluate(sum.right, max_bits))
+    return if_it_fits(total, max_bits)
+  }
+
+  // Terms of any length could cancel, so there's no limit to put on them. That's why `settle` only
+  // leaves a difference if it's longer than anything that will be asked for.
   left = evaluate(sum.left, Size.largest()) else panic("a term fits in memory")
   right = evaluate(sum.right, Size.largest()) else panic("a term fits in memory")
-  if_it_fits(if sum.operator is :plus { left.add(right) } else { subtract(left, right) }, max_bits)
+  if_it_fits(subtract(left, right), max_bits)
 }
 
 fn evaluate_product(left: Expression, right: Expression, max_bits: Size) -> Nat? {
