@@ -73,6 +73,10 @@ test "a thousand leading digits may cancel" {
   expect outcome("7^10^12+1-7^10^12") == "unclear at 9"
 }
 
+test "one can be taken from a number that's only just long" {
+  expect outcome("(10^1111113+10^10+10^20+10^30+10^40+10^50+10^60+10^70+10^80)*1-1") == "long"
+}
+
 test "a tall tower outweighs a short number, whatever the limit" {
   for limit in [1, 8, 1_000_000, 1_000_000_000_000] {
     expect outcome("9^9^9^9^9-9^999", limit) == "long"
