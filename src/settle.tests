@@ -77,6 +77,18 @@ test "one can be taken from a number that's only just long" {
   expect outcome("(10^1111113+10^10+10^20+10^30+10^40+10^50+10^60+10^70+10^80)*1-1") == "long"
 }
 
+type Factor = Int where 1 <= it <= 1000
+
+// With a lower line between short and long, every length around it can be tried.
+test "a difference in which nothing cancels is settled at any length" (factor: Factor) {
+  top_effort = Effort { precision: first_precision, short_digits: 300, max_exponent_digits: 20 }
+  pass = Pass { top_effort, is_quick: true, exponent_digits: 20 }
+  for zeros in 280..400 {
+    text = "(10^{zeros}+10^10+10^20+10^30+10^40+10^50+10^60+10^70+10^80)*{factor}-1"
+    expect if_clear(parser.parse(text), pass) is not none
+  }
+}
+
 test "a tall tower outweighs a short number, whatever the limit" {
   for limit in [1, 8, 1_000_000, 1_000_000_000_000] {
     expect outcome("9^9^9^9^9-9^999", limit) == "long"
