@@ -103,10 +103,10 @@ pub fn Estimate.least_bits(self) -> Size? {
   if low.sign() <= 0 { return none }
 
   tens = low.least_tens()
-  bits = tens.mul(nat(3))
-  proof laws.eights_are_below_tens(tens.value())
-  proof big.power_of_two_is_monotonic(min(bits.value(), Size.largest()), bits.value())
-  if bits.compare(nat(Size.largest())) < 0 { to_int(bits) } else { Size.largest() }
+  counted = if tens.compare(nat(Size.largest())) < 0 { to_int(tens) } else { Size.largest() }
+  bits = min(counted * 33 / 10, Size.largest())
+  proof laws.twos_stay_below_tens(33, 10, bits, tens.value())
+  bits
 }
 
 pub fn Estimate.is_surely_below(self, n: Sparse) -> Bool {

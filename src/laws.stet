@@ -41,6 +41,21 @@ pub proof fn eights_are_below_tens(n: Int) {
   claim power(2, 3 * n) <= power(10, n)
 }
 
+// If 2^bits is at most 10^digits, that goes for any m and n that are in no higher a ratio.
+pub proof fn twos_stay_below_tens(bits: Int, digits: Int, m: Int, n: Int) {
+  require bits >= 0, digits >= 1, power(2, bits) <= power(10, digits)
+  require m >= 0, n >= 0, m * digits <= bits * n
+  claim power(2, m) <= power(10, n)
+
+  exponents_multiply(2, m, digits)
+  exponents_multiply(2, bits, n)
+  exponents_multiply(10, digits, n)
+  exponents_multiply(10, n, digits)
+  power_grows(2, m * digits, 2, bits * n)
+  power_grows(power(2, bits), n, power(10, digits), n)
+  if power(10, n) < power(2, m) { power_keeps_order(power(10, n), power(2, m), digits) }
+}
+
 pub proof fn power_exceeds_exponent(n: Int) { claim power(2, n) > n }
 
 pub proof fn bases_multiply(a: Int, b: Int, n: Int) {

@@ -241,7 +241,9 @@ fn short_value(size: Estimate, effort: Effort) -> Sparse? {
 
   :within(bounds) = size else return none
   if bounds.low.sign() < 0 { return none }
-  if size.least_bits() is some(bits) and is_long(bits, effort) { return none }
+
+  // With a tenth to spare, the number is still seen to be long once it has been rounded.
+  if size.least_bits() is some(bits) and is_long(bits * 10 / 11, effort) { return none }
 
   bounds.known()
 }
