@@ -10,6 +10,9 @@ expect_answer() {
   diff expected out
 }
 
+# This limits the processor's time and not the clock's, which a busy machine would run out.
+expect_prompt_answer() { (ulimit -t 15 && expect_answer "$@"); }
+
 repeat() { awk -v text="$1" -v count="$2" 'BEGIN { while (count--) printf "%s", text }'; }
 
 "$PROGRAM" --help | grep -q usage
@@ -111,6 +114,12 @@ expect_answer '4,261,625,379,000 digits' "$nines..." '...00000000000000000001' \
   "$(repeat '(10^9^9-1)*' 11000)1"
 expect_answer unknown "$too_tall" '...04575627262464195387' \
   "$(repeat '3^(0+' 21000)3$(repeat ')' 21000)"
+
+# Writing out the terms of these takes over a minute, and bounding them about a second.
+expect_prompt_answer '3,000,001 digits' '10000000000000000000...' '...71149377281132813300' \
+  "$(seq -f '%g^1000000' -s + 1000)"
+expect_prompt_answer '800,001 digits' '10000000020590933659...' '...12116450851328133000' \
+  "$(seq -f '%g^200000' -s + 10000)"
 
 # These two differ by one, after 2,000 steps of the Lucas-Lehmer test.
 steps="$(repeat '(' 2000)4$(repeat '^2-2)' 2000)"
