@@ -4,15 +4,18 @@
 An expression here is a number, or a tuple (left, operator, right).
 """
 import collections
+import contextlib
 import decimal
 import math
 import os
 import random
 import re
+import resource
 import subprocess
 import sys
 
 sys.set_int_max_str_digits(0)
+sys.setrecursionlimit(10_000)
 
 BASES = [2, 3, 4, 5, 6, 7, 8, 10, 12, 15, 20, 25, 50, 99, 101, 125, 1024, 2027, 10**30 - 1, 3**200]
 DEFAULT_LIMIT = 1_000_000
@@ -264,6 +267,25 @@ def any_sum(depth, length):
     return (left, operator, any_sum(rng.randrange(depth), length))
 
 
+def sum_of_powers(length):
+    """Returns a row of 2,000 powers, of which the largest has about `length` digits."""
+    exponent = round(length / math.log10(2000))
+    bases, signs = rng.choice([(range(1, 2001), "+"), (range(2000, 0, -1), rng.choice(["+", "+-"]))])
+    total = tower(bases[0], exponent)
+    for base in bases[1:]:
+        total = (total, rng.choice(signs), tower(base, exponent))
+    return total
+
+
+@contextlib.contextmanager
+def promptly(what):
+    """Goes by the processor's time and not the clock's, which a busy machine would run out."""
+    before = resource.getrusage(resource.RUSAGE_CHILDREN).ru_utime
+    yield
+    seconds = resource.getrusage(resource.RUSAGE_CHILDREN).ru_utime - before
+    assert seconds < 5, (what, seconds)
+
+
 def any_exponent():
     height = rng.choice([1, 1, 2, 2, 2, 3, 3, 4, 7])
     floors = [rng.choice([0, 1, 2, 2, 2, 3, 3, 3, 4, 5, 6, 9, 10, 20]) for _ in range(height)]
@@ -353,3 +375,18 @@ for _ in range(60):
     plain = run(form.format(f"({left_over}){step}"), *options)
     cancelled = run(form.format(f"({huge}+{left_over}-{huge}){step}"), *options)
     assert cancelled[:2] == plain[:2] and plain[0] in (0, 2), (form, huge, left_over, step)
+
+# A row of powers is quick at any length, whether it's the whole expression, a factor or a base.
+for length in [10**4, 10**5, 500_000, 10**6, 1_200_000, 2 * 10**6, 4 * 10**6, 10**8]:
+    total = sum_of_powers(length)
+    expression = rng.choice([total, total, product(7, total), tower(total, 3)])
+    with promptly(length):
+        kind = check_sum(expression, rng.randint(1, 60), rng.randint(1, 200))
+        assert kind in ("short", "long", "close"), (length, kind)
+
+# So is a long one beside a tall tower, or as an exponent.
+for form in ["9^9^9^9+{}", "{}+3*10^10^10^10", "3*10^10^10^10-({})", "7^({})"]:
+    exponent = rng.randint(900_000, 1_500_000)
+    text = form.format("+".join(f"{base}^{exponent}" for base in range(1, 1001)))
+    with promptly((form, exponent)):
+        assert run(text)[0] == 0, (form, exponent)
