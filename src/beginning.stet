@@ -19,7 +19,7 @@ import ./naturals { nat, subtract }
 const first_spare_places = 64
 
 // Writing out this many digits takes about as long as one place of a logarithm.
-const digits_per_place = 64
+pub const digits_per_place = 64
 
 // `digits` has as many as were asked for, or all of them if the number is shorter than that.
 // `length` is none if the number ends in too many zeros to count.

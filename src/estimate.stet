@@ -28,6 +28,7 @@ pub data Effort {
   // a term is exact if it has this many, leaving out the zeros at its end
   short_digits: DigitCount,
   max_exponent_digits: DigitCount,
+  is_rough: Bool = false,  // sums are rounded, and a term is only exact if that's quicker
 }
 
 // For an answer that shows up to `shown_digits` at one end.
@@ -42,6 +43,9 @@ pub fn Effort.new(
     max_exponent_digits: max(max_exponent_digits, lowest_limit),
   }
 }
+
+// It's quicker to write out a number with this many digits than to find `count` at one end of it.
+pub fn cheap_digits(count: DigitCount) -> Size { beginning.digits_per_place * (count + 100) }
 
 pub type Estimate = within(Interval) | tens(Tens) | at_least(Floor)
 
@@ -115,32 +119,42 @@ pub fn Estimate.is_surely_below(self, n: Sparse) -> Bool {
   self is :within(bounds) and bounds.high.is_below(n)
 }
 
-pub fn Estimate.plus(self, other: Estimate) -> Estimate {
+pub fn Estimate.plus(self, other: Estimate, effort: Effort) -> Estimate {
   claim result.value() == @value() + other.value()
 
-  if other is :within(bounds) { return @moved_by(bounds) }
-  if self is :within(bounds) { return other.moved_by(bounds) }
+  if other is :within(bounds) { return @moved_by(bounds, effort) }
+  if self is :within(bounds) { return other.moved_by(bounds, effort) }
 
   at_least(@low().plus(other.low()), proof_only(Exact { value: @value() + other.value() }))
 }
 
 // Returns none if what's taken away has no upper bound.
-pub fn Estimate.minus(self, other: Estimate) -> Estimate? {
+pub fn Estimate.minus(self, other: Estimate, effort: Effort) -> Estimate? {
   claim if result is some(difference) { difference.value() == @value() - other.value() }
 
   :within(bounds) = other else return none
-  @moved_by(bounds.negated())
+  @moved_by(bounds.negated(), effort)
 }
 
-fn Estimate.moved_by(self, step: Interval) -> Estimate {
+fn Estimate.moved_by(self, step: Interval, effort: Effort) -> Estimate {
   claim result.value() == @value() + step.value()
 
   match self {
-    :within(bounds) => :within(bounds.plus(step))
-    :tens(tens) => :tens(Tens { ..tens, rest: tens.rest.plus(step) })
-    :at_least(floor) =>
-      at_least(floor.low.plus(step.low), proof_only(Exact { value: @value() + step.value() }))
+    :within(bounds) => :within(effort.add(bounds, step))
+    :tens(tens) => :tens(Tens { ..tens, rest: effort.add(tens.rest, step) })
+    :at_least(floor) => at_least(
+      effort.add(Interval.exactly(floor.low), step).low,
+      proof_only(Exact { value: @value() + step.value() }),
+    )
   }
+}
+
+// Exact bounds grow with each term, so a row of n terms would take n^2 steps.
+fn Effort.add(self, left: Interval, right: Interval) -> Interval {
+  claim result.value() == left.value() + right.value()
+
+  total = left.plus(right)
+  if @is_rough { total.rounded(@precision) } else { total }
 }
 
 pub fn Estimate.times(self, other: Estimate, precision: DigitCount) -> Estimate {
@@ -252,9 +266,9 @@ fn of_sum(sum: Sum, outer: Nat, effort: Effort) -> Estimate {
 
   left = of_base(sum.left, outer, effort)
   right = of_base(sum.right, outer, effort)
-  if sum.operator is :plus { return left.plus(right) }
+  if sum.operator is :plus { return left.plus(right, effort) }
 
-  left.minus(right) else at_least(:zero, proof_only(total))
+  left.minus(right, effort) else at_least(:zero, proof_only(total))
 }
 
 // Multiplies the sums among an expression's factors and their bases. Returns none for no sums.
@@ -312,7 +326,9 @@ fn of_core(core: [Power], effort: Effort) -> Interval {
   claim result.value() == product_value(core)
 
   // With the extra quarter, what isn't exact stays plainly long even if thousands of digits cancel.
-  exact_digits = max(digits.more(effort.short_digits, effort.short_digits / 4), effort.precision)
+  var longest = effort.short_digits
+  if effort.is_rough { longest = min(longest, cheap_digits(effort.precision)) }
+  exact_digits = max(digits.more(longest, longest / 4), effort.precision)
   if exact.evaluate(beginning.product_of(core), digits.enough_bits(exact_digits)) is some(n) {
     return Interval.exactly(Sparse(n))
   }

@@ -2,7 +2,7 @@ import ./expression { Operator }
 import ./model { Sample, full_value, parse }
 
 // Almost nothing is exact with this, so that small numbers take the same paths as enormous ones.
-fn rough(precision: DigitCount) -> Effort {
+fn inexact(precision: DigitCount) -> Effort {
   Effort { precision, short_digits: 1, max_exponent_digits: 1000 }
 }
 
@@ -14,15 +14,21 @@ fn Estimate.has(self, n: big.Integer) -> Bool {
 
 type FewDigits = Int where 1 <= it <= 40
 
-test "the full numbers lie between the bounds" (a: Sample, b: Sample, precision: FewDigits) {
+test "the full numbers lie between the bounds" (
+  a: Sample,
+  b: Sample,
+  precision: FewDigits,
+  is_rough: Bool,
+) {
+  effort = Effort { ..inexact(precision), is_rough }
   x = (full_value(a.expression()) else return).to_integer()
   y = (full_value(b.expression()) else return).to_integer()
-  left = of_product(a.expression(), rough(precision))
-  right = of_product(b.expression(), rough(precision))
-  expect left.has(x) and left.plus(right).has(x.add(y))
-  expect left.minus(right) is some(difference) and difference.has(x.sub(y))
+  left = of_product(a.expression(), inexact(precision))
+  right = of_product(b.expression(), inexact(precision))
+  expect left.has(x) and left.plus(right, effort).has(x.add(y))
+  expect left.minus(right, effort) is some(difference) and difference.has(x.sub(y))
   expect left.times(right, precision).has(x.mul(y))
-  expect left.raised(parse("3"), rough(precision)).has(x.pow(3))
+  expect left.raised(parse("3"), inexact(precision)).has(x.pow(3))
 }
 
 test "a sum is estimated as a factor and as a base" (
@@ -35,17 +41,17 @@ test "a sum is estimated as a factor and as a base" (
   sum = model.sum_of(a, operator, b) else return
   expression: Expression = :product(:power(:product(factor.expression(), sum), parse("3")), sum)
   value = full_value(expression) else return
-  expect of(expression, rough(precision)).has(value.to_integer())
+  expect of(expression, inexact(precision)).has(value.to_integer())
 }
 
-fn estimated(text: Str) -> Estimate { of_product(parse(text), rough(30)) }
+fn estimated(text: Str) -> Estimate { of_product(parse(text), inexact(30)) }
 
 fn first_of(bound: Sparse) -> Text {
   "{interval.leading(bound, 20).first.decimal().first_bytes(20)} of {bound.length()}"
 }
 
 test "a long exponent gives the same digits as it would in a plain power" {
-  effort = rough(30)
+  effort = inexact(30)
   for exponent in ["10^18", "10^40"] {
     base = of_product(parse("7^10^12"), effort.magnified_by(nat(10).pow(40)))
     :within(raised) = base.raised(parse(exponent), effort) else panic("it isn't tall")
@@ -58,14 +64,14 @@ test "a tall tower outweighs one that isn't, and can't be taken from anything" {
   for tower in ["9^9^9^9", "3*10^10^10^10"] {
     tall = estimated(tower)
     expect estimated("7^10^800").is_surely_below(tall.low())
-    expect tall.minus(estimated("7^10^800")) is some(rest) and rest.low().sign() > 0
-    expect estimated("5").minus(tall) is none and tall.minus(tall) is none
+    expect tall.minus(estimated("7^10^800"), inexact(30)) is some(rest) and rest.low().sign() > 0
+    expect estimated("5").minus(tall, inexact(30)) is none and tall.minus(tall, inexact(30)) is none
   }
 }
 
 test "a zero or a one brings a tall estimate down" {
   tall = estimated("9^9^9^9")
   expect tall.times(estimated("0"), 30).has(big.Integer.from_int(0))
-  expect tall.raised(parse("0"), rough(30)).has(big.Integer.from_int(1))
-  expect estimated("1").raised(parse("9^9^9^9"), rough(30)).has(big.Integer.from_int(1))
+  expect tall.raised(parse("0"), inexact(30)).has(big.Integer.from_int(1))
+  expect estimated("1").raised(parse("9^9^9^9"), inexact(30)).has(big.Integer.from_int(1))
 }

@@ -1,6 +1,6 @@
-// A whole number that's known to lie between two sparse ones. Sums are kept exactly. Long factors
-// are first rounded outward, so too few digits can leave a question open, but can't give a wrong
-// answer.
+// A whole number that's known to lie between two sparse ones. Sums are exact until they're rounded,
+// and long factors are rounded first. That's always outward, so too few digits can leave a question
+// open, but can't give a wrong answer.
 import big { Nat, power }
 import ./digits { is_cut }
 import ./laws
@@ -10,6 +10,8 @@ import ./sparse { Sparse }
 // An exact factor isn't rounded if it's no larger than this, which has room for any short number.
 const most_exact_blocks = 8
 const most_exact_bits = 4_000_000
+
+const rounded_blocks = 4
 
 // The number itself, which only claims can afford.
 pub spec data Exact { value: Int }
@@ -62,6 +64,18 @@ pub fn Interval.negated(self) -> Interval {
     low: @high.negated(),
     high: @low.negated(),
     exact: proof_only(Exact { value: -@value() }),
+  }
+}
+
+// Widens the bounds so that they're quick to add to. They keep more than their top blocks, which
+// alone couldn't show whether the rest carries or borrows.
+pub fn Interval.rounded(self, precision: Size) -> Interval {
+  claim result.value() == @value()
+
+  Interval {
+    low: @low.rounded_down(rounded_blocks, precision),
+    high: @high.negated().rounded_down(rounded_blocks, precision).negated(),
+    exact: @exact,
   }
 }
 

@@ -8,7 +8,7 @@ import ./expression { Expression }
 import ./formula { Formula }
 import ./naturals { is_one }
 import ./settle { settle }
-import ./sums
+import ./sums { Finding }
 
 // A length can itself run to pages. Past this many digits, only its two ends are shown.
 const longest_length = 50
@@ -28,16 +28,17 @@ pub fn describe(formula: Formula, request: Request) -> Text {
   claim if fails :negative(offset) { formula.first_negative() == offset }
   claim if fails { formula.has_minus() }
 
-  expression = settle(formula, max(request.first, request.last), request.max_exponent_digits)
-  proof digits.length_is_set_by_powers(expression.value(), max(request.first, request.last))
-  (length, first) = describe_beginning(expression, request)
+  (shown, limit) = (max(request.first, request.last), request.max_exponent_digits)
+  expression = settle(formula, shown, limit)
+  finding = sums.find(expression, request.first, shown, limit, formula.has_many_terms())
+  proof digits.length_is_set_by_powers(expression.value(), shown)
+  (length, first) = describe_beginning(expression, finding, request)
   last = gap(expression, request.last) + ending.last_digits(expression, request.last)
   "length: {length}\nfirst:  {first}\nlast:   {last}"
 }
 
-fn describe_beginning(expression: Expression, request: Request) -> (Text, Text) {
-  short_digits = max(request.first, request.last)
-  match sums.find(expression, request.first, short_digits, request.max_exponent_digits) {
+fn describe_beginning(expression: Expression, finding: Finding, request: Request) -> (Text, Text) {
+  match finding {
     :found(found) => {
       first = found.digits + gap(expression, request.first)
       length = found.length else return (too_tall(request), first)

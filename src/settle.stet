@@ -22,6 +22,7 @@ pub type Refusal = negative(Size) | unclear(Size)
 type Pass {
   top_effort: Effort,
   is_quick: Bool,
+  is_rough: Bool = false,  // Once a sum is long, its other terms are only bounded.
   exponent_digits: DigitCount,  // An exponent with this many digits will have to be written out.
   outer: Nat = nat(1),  // What the part in hand will be raised to, unless the pass is quick.
 }
@@ -38,17 +39,21 @@ pub fn settle(
   claim if fails { formula.has_minus() }
 
   // The quick pass takes any long exponent for tall, which is all that 7^7^7^7 - 1 needs.
-  rough = Effort(first_precision, shown_digits, max_exponent_digits)
-  quick = Effort { ..rough, max_exponent_digits: estimate.lowest_limit }
-  pass = Pass { top_effort: rough, is_quick: false, exponent_digits: max_exponent_digits }
-  if if_clear(formula, Pass { ..pass, top_effort: quick, is_quick: true }) is some(found) {
-    return found
+  effort = Effort(first_precision, shown_digits, max_exponent_digits)
+  full = Pass { top_effort: effort, is_quick: false, exponent_digits: max_exponent_digits }
+  quick = Pass {
+    ..full,
+    top_effort: Effort { ..effort, max_exponent_digits: estimate.lowest_limit },
+    is_quick: true,
   }
 
-  if if_clear(formula, pass) is some(found) { return found }
+  rough = Pass { ..quick, is_rough: true }
+  if formula.has_many_terms() and if_clear(formula, rough) is some(found) { return found }
+  if if_clear(formula, quick) is some(found) { return found }
+  if if_clear(formula, full) is some(found) { return found }
 
-  fine = Effort { ..rough, precision: last_precision }
-  settle_part(formula, Pass { ..pass, top_effort: fine }).expression()
+  fine = Effort { ..effort, precision: last_precision }
+  settle_part(formula, Pass { ..full, top_effort: fine }).expression()
 }
 
 pub spec fn means_the_same(expression: Expression, formula: Formula) -> Bool {
@@ -130,9 +135,9 @@ fn settle_part(formula: Formula, pass: Pass) -> Part {
 
   match formula {
     :number(n) => :plain(:number(n))
-    :sum(left, right) => add(settle_part(left, pass), settle_part(right, pass), pass.effort())
+    :sum(left, right) => add(settle_part(left, pass), settle_part(right, pass), pass)
     :difference(left, right, offset) =>
-      subtract(settle_part(left, pass), settle_part(right, pass), offset, pass.effort())
+      subtract(settle_part(left, pass), settle_part(right, pass), offset, pass)
     :product(left, right) =>
       multiply(settle_part(left, pass), settle_part(right, pass), pass.effort())
     :power(base, exponent) => {
@@ -150,11 +155,16 @@ fn settle_part(formula: Formula, pass: Pass) -> Part {
 
 fn Pass.effort(self) -> Effort { @top_effort.magnified_by(@outer) }
 
+fn Pass.effort_to_add(self, left: Part, right: Part) -> Effort {
+  Effort { ..@effort(), is_rough: @is_rough and (left is :long(_, _) or right is :long(_, _)) }
+}
+
 fn Pass.for_exponent(self) -> Pass {
   short_digits = max(@exponent_digits, estimate.short_digits)
   Pass {
     top_effort: Effort { ..@top_effort, short_digits },
     is_quick: @is_quick,
+    is_rough: @is_rough,
     exponent_digits: @top_effort.max_exponent_digits,
   }
 }
@@ -169,19 +179,20 @@ fn Pass.under(self, exponent: Expression) -> Pass {
   }
 }
 
-fn add(take left: Part, take right: Part, effort: Effort) -> Part {
+fn add(take left: Part, take right: Part, pass: Pass) -> Part {
   proved require left.is_sound() and right.is_sound()
   claim result.joins(old left, old right)
     and result.value() == (old left).value() + (old right).value()
 
-  size = left.estimate(effort).plus(right.estimate(effort))
+  effort = pass.effort_to_add(left, right)
+  size = left.estimate(effort).plus(right.estimate(effort), effort)
   if short_value(size, effort) is some(n) { return :short(n) }
 
   bits = size.least_bits() else panic("a sum that may be zero is known exactly")
   :long(:sum(Sum(left.expression(), :plus, right.expression(), bits)), size)
 }
 
-fn subtract(take left: Part, take right: Part, offset: Size, effort: Effort) -> Part {
+fn subtract(take left: Part, take right: Part, offset: Size, pass: Pass) -> Part {
   spec difference = (old left).value() - (old right).value()
   proved require left.is_sound() and right.is_sound()
   claim if succeeds {
@@ -190,10 +201,14 @@ fn subtract(take left: Part, take right: Part, offset: Size, effort: Effort) -> 
 
   claim if fails :negative(at) { at == offset and difference < 0 }
 
+  effort = pass.effort_to_add(left, right)
   (left_size, right_size) = (left.estimate(effort), right.estimate(effort))
-  if left_size.minus(right_size) is some(size) {
+  if left_size.minus(right_size, effort) is some(size) {
     if short_value(size, effort) is some(n) { return :short(n) }
-    if size.least_bits() is some(bits) and is_long(bits, effort) {
+
+    // A rough pass leaves to the next one whatever that might write out.
+    if size.least_bits() is some(bits)
+        and is_long(if pass.is_rough { bits * 4 / 5 } else { bits }, effort) {
       return :long(:sum(Sum(left.expression(), :minus, right.expression(), bits)), size)
     }
   }

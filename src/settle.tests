@@ -77,6 +77,11 @@ test "one can be taken from a number that's only just long" {
   expect outcome("(10^1111113+10^10+10^20+10^30+10^40+10^50+10^60+10^70+10^80)*1-1") == "long"
 }
 
+test "what's left of many terms is written out if it's short, as it is of few" {
+  many = "10^10^12+1+1+1+1+1+1+1+3^99999-10^10^12"
+  expect settle(parser.parse(many), 20, 20) == :number(nat(3).pow(99999).add(nat(7)))
+}
+
 type Factor = Int where 1 <= it <= 1000
 
 // With a lower line between short and long, every length around it can be tried.

@@ -157,6 +157,21 @@ fn Sparse.divided(self, count: Nat) -> Integer {
   first
 }
 
+// Rounds down to no more than this many blocks, each with about `precision` digits at most.
+pub fn Sparse.rounded_down(self, blocks: Size, precision: Size) -> Sparse {
+  claim result.value() <= @value()
+
+  :blocks(top) = self else return :zero
+
+  // Eight bits to a digit leave room for two blocks that have run together.
+  if blocks > 1 and top.coefficient.magnitude.bit_length() <= 8 * precision {
+    return stack(top.coefficient, top.tens, top.below.rounded_down(blocks - 1, precision))
+  }
+
+  dropped = @least_tens().checked_sub(nat(precision)) else nat(0)
+  stack(@divided(dropped), dropped, :zero)
+}
+
 // Returns how many digits a positive number has.
 pub fn Sparse.length(self) -> Nat {
   proved require @value() > 0

@@ -47,6 +47,22 @@ test "the length and the first digits are those of the full number" (terms: [Ter
   }
 }
 
+type Blocks = Int where 1 <= it <= 4
+type FewDigits = Int where 1 <= it <= 12
+
+test "rounding down keeps the first digits, in few blocks" (
+  terms: [Term; 8],
+  blocks: Blocks,
+  precision: FewDigits,
+) {
+  (number, full) = totals(terms)
+  rounded = number.rounded_down(blocks, precision)
+  lost = full.sub(rounded.divided(nat(0)))
+  expect not lost.negative
+  expect lost.magnitude.mul(nat(10).pow(precision)).compare(full.magnitude) <= 0
+  expect rounded.fits_in(blocks, blocks * (8 * precision + 16))
+}
+
 test "a borrow or a carry can run for a googol digits" {
   googol = nat(10).pow(100)
   nines = Sparse(nat(1), googol).minus(Sparse(nat(1)))

@@ -11,8 +11,9 @@ import ./laws
 import ./naturals { nat }
 import ./sparse { Sparse }
 
-// The second try allows for 1,000 digits that cancel, and then for 1,000 zeros or nines.
-const spare_digits = [20, 2100]
+// The last try allows for 1,000 digits that cancel, and then for 1,000 zeros or nines.
+const first_spare_digits = 20
+const last_spare_digits = 2100
 
 pub type Finding = found(Beginning) | too_tall | too_close(length: Nat?)
 
@@ -22,6 +23,7 @@ pub fn find(
   count: DigitCount,
   short_digits: DigitCount,
   max_exponent_digits: DigitCount,
+  has_many_terms: Bool,
 ) -> Finding {
   spec number = expression.value()
   spec is_long = number >= power(10, short_digits)
@@ -56,10 +58,12 @@ pub fn find(
   if tallest is :too_tall { return :too_tall }
 
   var length: Nat? = none
-  for spare in spare_digits {
-    size =
-      estimate.of(expression, Effort(digits.more(count, spare), short_digits, max_exponent_digits))
-    match size {
+  usual = Effort(digits.more(count, first_spare_digits), short_digits, max_exponent_digits)
+  fine = Effort { ..usual, precision: digits.more(count, last_spare_digits) }
+  for effort in [Effort { ..usual, is_rough: true }, usual, fine] {
+    if effort.is_rough and not has_many_terms { continue }
+
+    match estimate.of(expression, effort) {
       :within(bounds) => {
         length = if tallest is :ordinary { agreed_length(bounds) } else { none }
         if agreed_digits(bounds, count) is some(first)
@@ -70,7 +74,7 @@ pub fn find(
       :tens(tens) => if tallest is :tens and digits_of_tens(tens, count) is some(first) {
         return :found(Beginning { digits: first.decimal(), length: none })
       }
-      :at_least(_) => break
+      :at_least(_) => if not effort.is_rough { break }
     }
   }
 

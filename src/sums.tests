@@ -1,7 +1,9 @@
 import ./model { parse }
 
 fn summary(text: Str, count: DigitCount = 5, max_exponent_digits: DigitCount = 100_000) -> Text {
-  match find(parse(text), count, count, max_exponent_digits) {
+  finding = find(parse(text), count, count, max_exponent_digits, false)
+  expect find(parse(text), count, count, max_exponent_digits, true) == finding  // after a rough try
+  match finding {
     :found(found) => "{found.digits} of {found.length?.decimal() else "too many"}"
     :too_tall => "too tall"
     :too_close(_) => "too close"
@@ -65,6 +67,11 @@ test "a short number borrows from a tower of tens, or leaves its beginning alone
   expect summary("(10^3000+1)^10^12*10^10^10^10-1") == "10000 of too many"
   expect summary("2^(9^9^9^9-1)*3*5^(9^9^9^9-1)-1") == "29999 of too many"
   expect summary("2^9^9^9*(10^10^12-1)*5^9^9^9") == "99999 of too many"
+}
+
+test "terms that a rough try can't cancel leave a tower of tens its beginning" {
+  term = "3^99999*10^10^12"
+  expect summary("({term}+2*10^10^9-{term})*10^10^10^10") == "20000 of too many"
 }
 
 test "any other tall term makes a sum too tall, unless something brings it down" {
