@@ -81,13 +81,19 @@ length was unknown, a short number leaves it its first digits, so `3*10^10^10^10
 - **A sum** is bounded by numbers that are kept as a few blocks of digits, with any distance between
   them, so a borrow of a trillion digits costs nothing (src/sparse.stet, src/estimate.stet). Those
   bounds first settle each subtraction (src/settle.stet), and then give the length and first digits
-  (src/sums.stet). Each of those makes two or three tries, and then gives up.
+  (src/sums.stet). Each of those makes a few tries, and then gives up.
+- **A sum of many terms** is first tried with rough bounds, which write out no term of more than some
+  10,000 digits. If those don't give the whole answer, it starts again (src/report.stet).
 
 Most questions take milliseconds. The beginning of `7^7^7^7` takes about 3 seconds, and each
 different exponent of that length adds a few more. A million first digits of `7^10^12` take about 10
 seconds, and a million last digits 2. Adding or subtracting a short number adds little to that.
-But a sum of 10,000 terms of different lengths takes up to 40 seconds, and a high power of a short
-number that's a hair from a power of ten, such as `(10^999999+7)^10^12`, about 20.
+But a high power of a short number that's a hair from a power of ten, such as `(10^999999+7)^10^12`,
+takes about 20.
+
+A sum of 10,000 powers, such as `1^200000+…+10000^200000`, takes about a second. It can still take
+minutes if its terms have to be written out: when dozens of its first digits cancel, when over 15,000
+digits are asked for, or when it's short and stands in an exponent or beside a too-tall tower.
 
 Many last digits of a tower are much slower. For `9^9^9^9`, 10,000 take 0.1 seconds, 100,000 take 10
 and a million take 11 minutes. The last 3,000 digits of a tower with 3,000 floors take 10 seconds.

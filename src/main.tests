@@ -119,6 +119,21 @@ test "a sum says what it can if it's too tall or too close to call" with scenari
   })
 }
 
+test "many terms get the answer that few would, where bounds alone don't give it" with scenarios {
+  with_tool(() => {
+    for arguments in [
+      "3^20000+5-3^20000",
+      "(2^40000+2^40000)*5^40001",
+      "(5*10^20000+5*10^20000)^10^10^10",
+      "3^20000+1 --max-exponent-digits 4",
+      "10^10^12+7^10^12-7^10^12",
+      "3*10^10^10^10-3^20000",
+    ] {
+      expect run_command("0+0+0+0+0+0+0+{arguments}") == run_command(arguments)
+    }
+  })
+}
+
 test "huge terms that cancel aren't written out" with scenarios {
   with_tool(() => {
     too_tall = "unknown, as the tower is too tall (an exponent has more than 1,000,000 digits)"

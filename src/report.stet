@@ -3,11 +3,12 @@ import big { Nat }
 import ./answer
 import ./digits { DigitCount }
 import ./ending
+import ./estimate
 import ./exact
 import ./expression { Expression }
 import ./formula { Formula }
 import ./naturals { is_one }
-import ./settle { settle }
+import ./settle
 import ./sums { Finding }
 
 // A length can itself run to pages. Past this many digits, only its two ends are shown.
@@ -29,9 +30,31 @@ pub fn describe(formula: Formula, request: Request) -> Text {
   claim if fails { formula.has_minus() }
 
   (shown, limit) = (max(request.first, request.last), request.max_exponent_digits)
-  expression = settle(formula, shown, limit)
-  finding = sums.find(expression, request.first, shown, limit, formula.has_many_terms())
+  has_many_terms = formula.has_many_terms()
+  if has_many_terms and at_a_glance(formula, request) is some(text) { return text }
+
+  expression = settle.settle(formula, shown, limit)
+  finding = sums.find(expression, request.first, shown, limit, has_many_terms)
   proof digits.length_is_set_by_powers(expression.value(), shown)
+  lines(expression, finding, request)
+}
+
+// Writing out thousands of short terms can take minutes, and rough bounds on them usually do as
+// well. Only a full answer is taken from those, as writing them out might establish more.
+fn at_a_glance(formula: Formula, request: Request) -> Text? {
+  claim if succeeds and result is some(text) { answer.is_right(text, formula, request) }
+  claim if fails :negative(offset) { formula.first_negative() == offset }
+  claim if fails { formula.has_minus() }
+
+  cheap = estimate.cheap_digits(max(request.first, request.last))
+  if cheap >= estimate.short_digits { return none }
+
+  expression = try settle.roughly(formula, cheap)
+  found = try sums.find_roughly(expression, request.first, min(request.max_exponent_digits, cheap))
+  lines(expression, :found(found), request)
+}
+
+fn lines(expression: Expression, finding: Finding, request: Request) -> Text {
   (length, first) = describe_beginning(expression, finding, request)
   last = gap(expression, request.last) + ending.last_digits(expression, request.last)
   "length: {length}\nfirst:  {first}\nlast:   {last}"

@@ -23,6 +23,7 @@ type Pass {
   top_effort: Effort,
   is_quick: Bool,
   is_rough: Bool = false,  // Once a sum is long, its other terms are only bounded.
+  short_digits: DigitCount = estimate.short_digits,  // A sum with this many is always written out.
   exponent_digits: DigitCount,  // An exponent with this many digits will have to be written out.
   outer: Nat = nat(1),  // What the part in hand will be raised to, unless the pass is quick.
 }
@@ -54,6 +55,26 @@ pub fn settle(
 
   fine = Effort { ..effort, precision: last_precision }
   settle_part(formula, Pass { ..full, top_effort: fine }).expression()
+}
+
+// Makes only the rough pass, and only writes out a sum that has about `short_digits` or fewer. So
+// no more digits than that may be asked of the result, or of an exponent in it.
+pub fn roughly(formula: Formula, short_digits: DigitCount) -> Expression? {
+  claim if succeeds and result is some(found) { means_the_same(found, formula) }
+  claim if fails :negative(offset) { formula.first_negative() == offset }
+  claim if fails { formula.has_minus() }
+
+  if_clear(formula, Pass {
+    top_effort: Effort {
+      precision: first_precision,
+      short_digits,
+      max_exponent_digits: estimate.lowest_limit,
+    },
+    is_quick: true,
+    is_rough: true,
+    short_digits,
+    exponent_digits: short_digits,
+  })
 }
 
 pub spec fn means_the_same(expression: Expression, formula: Formula) -> Bool {
@@ -160,11 +181,12 @@ fn Pass.effort_to_add(self, left: Part, right: Part) -> Effort {
 }
 
 fn Pass.for_exponent(self) -> Pass {
-  short_digits = max(@exponent_digits, estimate.short_digits)
+  short_digits = max(@exponent_digits, @short_digits)
   Pass {
     top_effort: Effort { ..@top_effort, short_digits },
     is_quick: @is_quick,
     is_rough: @is_rough,
+    short_digits: @short_digits,
     exponent_digits: @top_effort.max_exponent_digits,
   }
 }
@@ -208,7 +230,7 @@ fn subtract(take left: Part, take right: Part, offset: Size, pass: Pass) -> Part
 
     // A rough pass leaves to the next one whatever that might write out.
     if size.least_bits() is some(bits)
-        and is_long(if pass.is_rough { bits * 4 / 5 } else { bits }, effort) {
+        and if pass.is_rough { is_plainly_long(bits, effort) } else { is_long(bits, effort) } {
       return :long(:sum(Sum(left.expression(), :minus, right.expression(), bits)), size)
     }
   }
@@ -256,13 +278,16 @@ fn short_value(size: Estimate, effort: Effort) -> Sparse? {
 
   :within(bounds) = size else return none
   if bounds.low.sign() < 0 { return none }
-
-  // With a tenth to spare, the number is still seen to be long once it has been rounded.
-  if size.least_bits() is some(bits) and is_long(bits * 10 / 11, effort) { return none }
+  if size.least_bits() is some(bits) and is_plainly_long(bits, effort) { return none }
 
   bounds.known()
 }
 
 fn is_long(least_bits: Size, effort: Effort) -> Bool {
   least_bits >= digits.enough_bits(effort.short_digits)
+}
+
+// With a tenth to spare, the number is still seen to be long once it has been rounded.
+fn is_plainly_long(least_bits: Size, effort: Effort) -> Bool {
+  is_long(least_bits * 10 / 11, effort)
 }

@@ -81,6 +81,30 @@ pub fn find(
   if tallest is :ordinary { :too_close(length) } else { :too_tall }
 }
 
+// Makes only the rough try, and returns none unless that finds the length too.
+pub fn find_roughly(
+  expression: Expression,
+  count: DigitCount,
+  max_exponent_digits: DigitCount,
+) -> Beginning? {
+  spec written = decimal(expression.value())
+  claim if result is some(found) {
+    found.digits == start_of(written, count)
+      and found.length is some(length)
+      and length.value() == written.size
+  }
+
+  if beginning.of_short(expression, count, count) is some(short) { return short }
+  if height.of(expression, max_exponent_digits) is not :ordinary { return none }
+
+  usual = Effort(digits.more(count, first_spare_digits), count, max_exponent_digits)
+  :within(bounds) = estimate.of(expression, Effort { ..usual, is_rough: true }) else return none
+  Beginning {
+    digits: (try agreed_digits(bounds, count)).decimal(),
+    length: try agreed_length(bounds),
+  }
+}
+
 fn agreed_length(bounds: Interval) -> Nat? {
   claim if result is some(length) { length.value() == decimal(bounds.value()).size }
 

@@ -338,6 +338,13 @@ kinds = collections.Counter(
 assert min(kinds["negative"], kinds["short"], kinds["long"]) >= 200, kinds
 assert kinds["unclear"] <= 50, kinds
 
+# These have enough terms for a rough try, and are too long for it to write out.
+kinds = collections.Counter(
+    check_sum(any_sum(7, length), rng.randint(1, 60), rng.randint(1, 200))
+    for length in [9000, 20_000, 10**8] * 60
+)
+assert min(kinds["negative"], kinds["short"], kinds["long"]) >= 10, kinds
+
 # These cancel up to 800 digits, before they're raised to a power.
 for cancelled in [30, 50, 200, 800]:
     term = tower(rng.choice([3, 7, 2027]), 10**8)
@@ -364,9 +371,11 @@ for length in [5, 60, 10**8, 10**12] * 150:
     kinds[check_printed(text[:at] + slip + text[at:])] += 1
 assert len(kinds) >= 5 and min(kinds[None], kinds["the result is negative"]) >= 100, kinds
 
-# Huge terms that cancel change nothing, even where what's left is on the line between short and long.
-for _ in range(60):
-    zeros = rng.choice([1_111_111, 1_111_112, 1_111_113, 1_111_114, 1_112_000, 1_114_000])
+# Huge terms that cancel change nothing, even where what's left is on the line between short and
+# long. A rough try draws that line lower.
+on_the_line = [1_111_111, 1_111_112, 1_111_113, 1_111_114, 1_112_000, 1_114_000]
+for lengths in [on_the_line, range(8530, 8570)] * 60:
+    zeros = rng.choice(lengths)
     left_over = "+".join(f"10^{n}" for n in [zeros, *range(10, rng.choice([20, 100, 100]), 10)])
     alike = f"3^{int(zeros / math.log10(3))}"
     step = rng.choice(["*1", "*2", "^1"]) + rng.choice(["+1", "+1", "-1", f"+{alike}"])
