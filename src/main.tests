@@ -107,6 +107,18 @@ test "numbers are taken as articles print them" with scenarios {
   })
 }
 
+test "an en dash and an article's spaces are read too" with scenarios {
+  with_tool(() => {
+    prime = answer("41,024,320 digits", "88169432750383326555...", "...55076706219486871551")
+    expect run_command("'2^136279841 \u{2013} 1'") == prime
+    expect run_command("'2^136279841\u{a0}\u{2212}\u{a0}1'") == prime
+    expect run_command("'2^13,62,79,841\u{a0}\u{2013}\u{2009}1'") == prime
+    expect run_command("'2\u{202f}×\u{a0}3\u{2013}1\u{2009}\u{2013}6'")
+      == refusal("character 9: the result is negative")
+    expect run_command("'1\u{202f}000'") == refusal("character 3: expected +, -, * or ^")
+  })
+}
+
 test "a sum says what it can if it's too tall or too close to call" with scenarios {
   with_tool(() => {
     too_tall = "unknown, as the tower is too tall (an exponent has more than 1,000,000 digits)"
