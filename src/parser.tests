@@ -51,7 +51,7 @@ test "anything else is refused, at the place where it goes wrong" {
   expect refusal("2(3)") == "2: expected +, -, * or ^"
   expect refusal("2x3") == "2: expected +, -, * or ^"
   expect refusal("2×3÷4") == "4: expected +, -, * or ^"
-  expect refusal("3\u{2013}2") == "2: expected +, -, * or ^"
+  expect refusal("3\u{2014}2") == "2: expected +, -, * or ^"
   expect refusal("−1") == "1: expected a whole number or ("
 }
 
@@ -172,8 +172,24 @@ fn can_be_finished(start: Str) -> Bool {
   ["", "1"].any(operand => read_by_splitting(start + operand + closing) is not none)
 }
 
+const printed_signs: List<(Text, Text)> = [
+  ("×", "*"),
+  ("\u{2212}", "-"),
+  ("\u{2013}", "-"),
+  ("\u{a0}", " "),
+  ("\u{2009}", " "),
+  ("\u{202f}", " "),
+]
+
 // Spaces pad each plain sign to the size of the printed one, so that offsets stay the same.
-fn with_plain_signs(text: Str) -> Text { text.replace("×", "* ").replace("−", "-  ") }
+fn with_plain_signs(text: Str) -> Text {
+  var plain: Text = text
+  for (printed, sign) in printed_signs {
+    plain = plain.replace(printed, sign.pad_end(printed.size))
+  }
+
+  plain
+}
 
 // Tries every text of digits and `symbols` that begins with `start`, until it has gone wrong or is
 // `longest` characters long.
@@ -203,4 +219,16 @@ test "every short text is read as a mathematician would, or refused where it goe
 
 test "so is every short text that mixes printed signs with plain ones" {
   try_every_text("", "+-−*×^() ", 7)
+}
+
+test "so is every short text with an en dash and an article's spaces" {
+  try_every_text("", "+\u{2013}×^() \u{a0}\u{2009}\u{202f}", 5)
+}
+
+test "no other character beyond ASCII is read, as a sign or as a space" {
+  for code in 0x80..=0xffff {
+    character = "{Char.of(u32(code)) else continue}"
+    is_read = ["3{character}2", "3{character}+2"].any(text => refusal(text) == "accepted")
+    expect is_read == printed_signs.any(((printed, _)) => printed == character)
+  }
 }

@@ -19,6 +19,7 @@ sys.setrecursionlimit(10_000)
 
 BASES = [2, 3, 4, 5, 6, 7, 8, 10, 12, 15, 20, 25, 50, 99, 101, 125, 1024, 2027, 10**30 - 1, 3**200]
 DEFAULT_LIMIT = 1_000_000
+SPACES = " \u00a0\u2009\u202f"
 HUGE = 10**5000  # This stands for any number from here up, and counts as a too-long exponent.
 
 
@@ -227,8 +228,9 @@ def check_sum(expression, first_count, last_count):
 
 
 def as_printed(token):
-    form = f"{int(token):,}" if token.isdigit() else {"*": "×", "-": "−"}.get(token, token)
-    return rng.choice([form, form, token]) + rng.choice(["", " "])
+    signs = {"*": "×", "-": rng.choice("\u2212\u2013")}
+    form = f"{int(token):,}" if token.isdigit() else signs.get(token, token)
+    return rng.choice([form, form, token]) + "".join(rng.choices(SPACES, k=rng.choice([0, 0, 1, 2])))
 
 
 def check_printed(text):
