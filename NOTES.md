@@ -45,8 +45,7 @@ None.
   between two digits is refused at that comma.
 - A number whose commas don't group its digits is refused at the comma after the longest start of it
   that can be read. That's the first comma of `2,3,5` and the second of `1,000,00`.
-- `×` (U+00D7) means `*`, and `−` (U+2212) means `-`. The letter `x`, other dashes and spaces that
-  aren't ASCII are refused.
-- A refusal names the character at which the expression goes wrong, counting from 1. Each comma, `×`
-  and `−` counts as one.
+- The letter `x` doesn't mean `*`, and is refused.
+- A refusal names the character at which the expression goes wrong, counting from 1. Each comma, sign
+  and space counts as one.
 - A count of digits in an option is from 1 to a trillion, in plain digits.

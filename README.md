@@ -28,8 +28,10 @@ An expression has whole numbers, `+`, `-`, `*`, `^` and parentheses. Put it in q
 shell away from it. Powers come before products, and a tower is worked out from the top, so `2^3^4`
 is `2^81`. Sums and differences come last, and go from left to right. A number has no sign.
 
-You can paste an expression from an article: `×` means `*`, `−` means `-`, and commas may group the
-digits of any number in it.
+You can paste an expression from an article. `×` (U+00D7) means `*`, and a true minus `−` (U+2212) or
+an en dash `–` (U+2013) means `-`. A no-break space (U+00A0), a thin space (U+2009) and a narrow
+no-break space (U+202F) each act as an ordinary space, so they can't stand inside a number. Other
+dashes and spaces beyond ASCII are refused. Commas may group the digits of any number.
 
 The groups after a number's first are all threes, or India's twos and then one last three, or at
 least two of one wider size (`1,0000,0000`). The first group is no longer than the second, and

@@ -1,6 +1,6 @@
 // Reads an expression from text.
 //
-//     sum     = product { ("+" | "-" | "−") product }
+//     sum     = product { ("+" | "-" | "−" | "–") product }
 //     product = tower { ("*" | "×") tower }
 //     tower   = operand [ "^" tower ]
 //     operand = number | "(" sum ")"
@@ -11,11 +11,14 @@ import system
 import ./formula { Formula }
 
 const digits = ascii_set("0123456789")
+const minus_signs = ["-", "\u{2212}", "\u{2013}"]          // a hyphen, a true minus and an en dash
+const printed_spaces = ["\u{a0}", "\u{2009}", "\u{202f}"]  // no-break, thin and narrow no-break
 
 pub fn parse(text: Str) -> Formula {
   var input = scan.new(text)
   formula = parse_sum(edit input)
-  if input.skip_to_token() is not none { fail input.error("expected +, -, * or ^") }
+  skip_spaces(edit input)
+  if not input.is_at_end() { fail input.error("expected +, -, * or ^") }
 
   formula
 }
@@ -39,13 +42,13 @@ inline fn parse_product(edit input: Scanner) -> Formula {
 
 fn parse_tower(edit input: Scanner) -> Formula {
   base = parse_operand(edit input)
-  if input.eat_token("^") { :power(base, parse_tower(edit input)) } else { base }
+  if eat_sign(edit input, "^") { :power(base, parse_tower(edit input)) } else { base }
 }
 
 fn parse_operand(edit input: Scanner) -> Formula {
-  if input.eat_token("(") {
+  if eat_sign(edit input, "(") {
     inner = parse_sum(edit input)
-    if not input.eat_token(")") { fail input.error("expected +, -, *, ^ or )") }
+    if not eat_sign(edit input, ")") { fail input.error("expected +, -, *, ^ or )") }
     return inner
   }
 
@@ -53,7 +56,7 @@ fn parse_operand(edit input: Scanner) -> Formula {
 }
 
 fn parse_number(edit input: Scanner) -> Nat {
-  _ = input.skip_to_token()
+  skip_spaces(edit input)
   start = input.offset()
   while not input.eat_while(digits).is_empty() and input.rest.bytes is [',', '0'..='9', ..] {
     _ = input.eat(",")
@@ -103,9 +106,19 @@ fn groups_in_number(groups: [Str]) -> Size {
 
 // Returns the offset at which the sign begins.
 fn eat_plus_or_minus(edit input: Scanner) -> Size? {
-  _ = input.skip_to_token()
+  skip_spaces(edit input)
   offset = input.offset()
-  if input.eat("+") or input.eat("-") or input.eat("−") { offset } else { none }
+  if input.eat("+") or minus_signs.any(sign => input.eat(sign)) { offset } else { none }
 }
 
-fn eat_times(edit input: Scanner) -> Bool { input.eat_token("*") or input.eat_token("×") }
+fn eat_times(edit input: Scanner) -> Bool { eat_sign(edit input, "*") or eat_sign(edit input, "×") }
+
+fn eat_sign(edit input: Scanner, sign: Str) -> Bool {
+  skip_spaces(edit input)
+  input.eat(sign)
+}
+
+// The scanner itself only knows ASCII's spaces.
+fn skip_spaces(edit input: Scanner) {
+  while input.skip_to_token() is not none and printed_spaces.any(space => input.eat(space)) {}
+}

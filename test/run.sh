@@ -131,6 +131,8 @@ expect_answer '96,003 digits' "$nines..." "...$nines" "999$(repeat ,999 32000)"
 expect_answer '43,001 digits' '10000000000000000000...' '...00000000000000000000' \
   "$(repeat '1×' 43000)10^43,000"
 expect_refusal 'character 64005: the result is negative' "31,999$(repeat '−1' 32000)"
+spaces=$(printf '\302\240\342\200\211\342\200\257')  # no-break, thin and narrow no-break
+expect_refusal 'character 50004: the result is negative' "9,999$(repeat "${spaces}–1" 10000)"
 ungrouped='expected commas that group a whole number, as in 1,000,000'
 expect_refusal "character 128002: $ungrouped" "1$(repeat ,000 32000),00"
 expect_refusal "character 2: $ungrouped" "1$(repeat ,1 65000)"
