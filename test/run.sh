@@ -83,6 +83,12 @@ expect_answer \
   "$nines..." "...$nines" '10^(10^1000000-1)-1'
 expect_answer "$too_tall" "$nines..." "...$nines" '10^(10^1000000+1)-1'
 
+# This is the largest number that has to leave a tower its first digits.
+zeros=00000000000000000000
+expect_answer "$too_tall" '30000000000000000000...' "...$zeros" '3*10^10^10^10+10^10^999999'
+expect_answer "$too_tall" '29999999999999999999...' "...$zeros" '3*10^10^10^10-10^10^999999'
+expect_answer "$too_tall" "$nines..." "...$nines" '10^10^1000000-7^10^999999'
+
 # What's left here isn't short, but the options call for all of it.
 whole=$(repeat 9 1500000)
 expect_answer '1,500,000 digits' "$whole" "...$nines" '10^10^12+10^1500000-1-10^10^12' -f 1500000
