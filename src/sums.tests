@@ -69,6 +69,28 @@ test "a short number borrows from a tower of tens, or leaves its beginning alone
   expect summary("2^9^9^9*(10^10^12-1)*5^9^9^9") == "99999 of too many"
 }
 
+type Limit = Int where 20 <= it <= 300
+type Lead = Int where 1 <= it <= 9
+type Base = Int where 2 <= it <= 10
+
+// The towers are the lowest that are too tall, and the other term goes up to 10^10^(limit - 1).
+test "a number within the limit can only borrow from a tower of tens" (
+  limit: Limit,
+  lead: Lead,
+  base: Base,
+  count: FewDigits,
+) {
+  kept = "{lead}".pad_end(count, '0')
+  borrowed = "{lead - 1}".trim_prefix("0").pad_end(count, '9')
+  for tens in ["10^10^{limit}", "(10^10^{limit - 1})^10", "2^10^{limit}*5^10^{limit}"] {
+    for term in ["10^10^{limit - 1}", "{base}^10^{limit - 1}"] {
+      expect summary("{lead}*{tens}+{term}", count, limit) == "{kept} of too many"
+      expect summary("{term}+{lead}*{tens}", count, limit) == "{kept} of too many"
+      expect summary("{lead}*{tens}-{term}", count, limit) == "{borrowed} of too many"
+    }
+  }
+}
+
 test "terms that a rough try can't cancel leave a tower of tens its beginning" {
   term = "3^99999*10^10^12"
   expect summary("({term}+2*10^10^9-{term})*10^10^10^10") == "20000 of too many"
