@@ -34,8 +34,10 @@ None.
 - If all that's raised to a too-long exponent makes a power of ten, as in `3 * 10^10^10^10`, the
   first digits are given, and only the length is unknown. Twos and fives pair up under such an
   exponent only if it's written the same way for both, as in `2^9^9^9 * 5^9^9^9`.
-- A sum keeps those first digits if it has just one such term, and isn't itself a factor or a base.
-  So `10^10^10^10 + 10^10^10^10` and `2 * (10^10^10^10 - 1)` are simply too tall.
+- A sum keeps those first digits if it has just one such term, the others are within README.md's
+  bound, and it isn't itself a factor or a base. So `10^10^10^10 + 10^10^10^10` and
+  `2 * (10^10^10^10 - 1)` are simply too tall.
+- Under a limit of N digits, from 20 to a million, that bound is `10^10^(N-1)`.
 - A too-tall length is never given in part.
 - A sum of short numbers acts as its value written out, even if a term's exponent is over the limit.
 - A sum or difference that's a little too long to be short may be treated as short too.

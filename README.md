@@ -55,7 +55,8 @@ A number is *short* if it has at most a million digits. Unless an exponent is to
 answered in full:
 1. A sum or difference of short numbers, which acts as its value written out would.
 2. A whole expression whose terms are each a short number times a power of ten, whatever carries,
-   borrows or cancels, as in `10^10^12-1`.
+   borrows or cancels, as in `10^10^12-1`. That goes by how a term is written, so it needn't cover
+   one with a long sum inside, such as `(5*10^10^12+5*10^10^12)^10^7`.
 3. Any other expression, unless over 1,000 leading digits cancel in all, or the 1,000 digits after
    those asked for are all 0s or all 9s.
 
@@ -70,8 +71,13 @@ Many others are answered too. The rest end in one of these ways:
 
 The first two are refusals. The second comes only with a too-tall tower, or where over 1,000 leading
 digits cancel. The last two still give the last digits, and the third gives the length if that's
-settled. A too-tall tower plus anything, or minus a short number, is never refused. If only its
-length was unknown, a short number leaves it its first digits, so `3*10^10^10^10-1` begins 2999.
+settled. A too-tall tower plus anything, or minus a short number, is never refused. Minus a long one,
+it may be, and equal long terms needn't cancel.
+
+If only a tower's length is unknown, it keeps its first digits, but for a borrow, when a number up to
+`10^10^999999` with no too-long exponent is added or subtracted. So `3*10^10^10^10-10^10^999999`
+begins 2999. That bound is for the default limit on exponents. A larger number may leave the sum too
+tall, or the difference refused.
 
 ## How it works
 - **Last digits** are a remainder modulo a power of ten. Powers repeat in a cycle there, so an

@@ -343,21 +343,22 @@ fn of_core(core: [Power], effort: Effort) -> Interval {
 fn least_tall_tens(effort: Effort) -> Nat {
   claim power(10, result.value()) <= least_tall(effort.max_exponent_digits)
 
-  limit = min(effort.max_exponent_digits, highest_useful_limit)
-  proof tall_tower_has_many_digits(limit, effort.max_exponent_digits)
-  nat(1).shl(3 * limit - 2)
+  // A power of two is far quicker to make than 10^limit. This ratio is so near to log2(10) that the
+  // result is still above 10^(limit - 1).
+  bits = min(effort.max_exponent_digits, highest_useful_limit) * 13301 / 4004
+  proof laws.twos_stay_below_tens(13301, 4004, bits, effort.max_exponent_digits)
+  proof tall_tower_has_many_digits(bits, effort.max_exponent_digits)
+  nat(1).shl(bits - 2)
 }
 
-proof fn tall_tower_has_many_digits(limit: Int, higher_limit: Int) {
-  tens = power(2, 3 * limit - 2)
+proof fn tall_tower_has_many_digits(bits: Int, limit: Int) {
+  tens = power(2, bits - 2)
 
-  require 1 <= limit <= higher_limit
+  require bits >= 2, power(2, bits) <= power(10, limit)
 
-  claim power(10, tens) <= least_tall(higher_limit)
+  claim power(10, tens) <= least_tall(limit)
 
   laws.power_grows(10, tens, 16, tens)
   laws.exponents_multiply(2, 4, tens)
-  laws.eights_are_below_tens(limit)
-  laws.power_grows(10, limit, 10, higher_limit)
-  laws.power_grows(2, 4 * tens, 2, power(10, higher_limit))
+  laws.power_grows(2, 4 * tens, 2, power(10, limit))
 }
