@@ -91,6 +91,10 @@ test "a number within the limit can only borrow from a tower of tens" (
   }
 }
 
+test "a borrow stops at the end of a long sum that multiplies a tower of tens" {
+  expect summary("(10^10^12+7^10^9)*10^10^10^10-1") == "10000 of too many"
+}
+
 test "terms that a rough try can't cancel leave a tower of tens its beginning" {
   term = "3^99999*10^10^12"
   expect summary("({term}+2*10^10^9-{term})*10^10^10^10") == "20000 of too many"
