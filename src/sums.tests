@@ -95,6 +95,21 @@ test "a borrow stops at the end of a long sum that multiplies a tower of tens" {
   expect summary("(10^10^12+7^10^9)*10^10^10^10-1") == "10000 of too many"
 }
 
+type Exponent = Int where 0 <= it <= 30
+
+test "a tower keeps its first digits if a long sum in it is only a hair from a round number" (
+  lead: Lead,
+  is_above: Bool,
+  zeros: Exponent,
+) {
+  for hair in ["1", "7^10^9"] {
+    tower = "{lead}*(10^10^40{if is_above { "+" } else { "-" }}{hair})^10^{zeros}*10^10^10^10"
+    alone = summary(tower)
+    expect alone.ends_with("of too many")
+    expect summary("{tower}+1") == alone and summary("{tower}-1") == alone
+  }
+}
+
 test "terms that a rough try can't cancel leave a tower of tens its beginning" {
   term = "3^99999*10^10^12"
   expect summary("({term}+2*10^10^9-{term})*10^10^10^10") == "20000 of too many"
