@@ -217,7 +217,7 @@ fn raise(base: Interval, exponent: Nat, effort: Effort) -> Interval {
   }
 
   Interval(
-    least.low,
+    least.low.plus(low.nudge(base.low)),
     too_large.high.minus(Sparse(nat(1))),
     proof_only(Exact { value: power(base.value(), exponent.value()) }),
   )

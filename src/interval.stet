@@ -124,8 +124,9 @@ fn Interval.shortened(self, precision: Size) -> Interval {
   if @low.fits_in(most_exact_blocks, most_exact_bits) and @known() is not none { return self }
 
   low = @low.or_zero()  // When much has cancelled, it can be negative though the number isn't.
+  start = leading(low, precision)
   Interval {
-    low: leading(low, precision).least(),
+    low: start.least().plus(start.nudge(low)),
     high: leading(@high, precision).most(),
     exact: @exact,
   }
@@ -150,6 +151,15 @@ pub fn Leading.least(self) -> Sparse {
   claim result.value() == @first.value() * power(10, @dropped.value())
 
   Sparse(@first, @dropped)
+}
+
+// What to add to a lower bound on `n`, so that it doesn't fall onto a round number that `n` is
+// above. A borrow would then seem to reach its first digits.
+pub fn Leading.nudge(self, n: Sparse) -> Sparse {
+  claim 0 <= result.value() <= Int(@first.value() * power(10, @dropped.value()) < n.value())
+
+  // Comparing can be slow, so that's left out unless the digits may end in eight zeros.
+  if @first.low_bits(8).is_zero() and @least().is_below(n) { Sparse(nat(1)) } else { :zero }
 }
 
 // The first digits, followed by nines. Rounding up any further would change them.
