@@ -177,7 +177,15 @@ fn settle_part(formula: Formula, pass: Pass) -> Part {
 fn Pass.effort(self) -> Effort { @top_effort.magnified_by(@outer) }
 
 fn Pass.effort_to_add(self, left: Part, right: Part) -> Effort {
-  Effort { ..@effort(), is_rough: @is_rough and (left is :long(_, _) or right is :long(_, _)) }
+  effort = @effort()
+  Effort {
+    ..effort,
+    is_rough: @is_rough and (left.may_be_rounded(effort) or right.may_be_rounded(effort)),
+  }
+}
+
+fn Part.may_be_rounded(self, effort: Effort) -> Bool {
+  self is :long(_, size) and size.least_bits() is some(bits) and is_never_written_out(bits, effort)
 }
 
 fn Pass.for_exponent(self) -> Pass {
@@ -230,7 +238,11 @@ fn subtract(take left: Part, take right: Part, offset: Size, pass: Pass) -> Part
 
     // A rough pass leaves to the next one whatever that might write out.
     if size.least_bits() is some(bits)
-        and if pass.is_rough { is_plainly_long(bits, effort) } else { is_long(bits, effort) } {
+        and if effort.is_rough {
+          is_never_written_out(bits, effort)
+        } else {
+          is_long(bits, effort)
+        } {
       return :long(:sum(Sum(left.expression(), :minus, right.expression(), bits)), size)
     }
   }
@@ -290,4 +302,9 @@ fn is_long(least_bits: Size, effort: Effort) -> Bool {
 // With a tenth to spare, the number is still seen to be long once it has been rounded.
 fn is_plainly_long(least_bits: Size, effort: Effort) -> Bool {
   is_long(least_bits * 10 / 11, effort)
+}
+
+// An exact number's bound can be a little lower than a rough one's, so this takes a hundredth more.
+fn is_never_written_out(least_bits: Size, effort: Effort) -> Bool {
+  is_long(least_bits * 9 / 10, effort)
 }

@@ -82,6 +82,18 @@ test "what's left of many terms is written out if it's short, as it is of few" {
   expect settle(parser.parse(many), 20, 20) == :number(nat(3).pow(99999).add(nat(7)))
 }
 
+test "a rough pass leaves no sum that the next one would write out" {
+  top_effort = Effort { precision: first_precision, short_digits: 10_000, max_exponent_digits: 20 }
+  quick = Pass { top_effort, is_quick: true, exponent_digits: 20 }
+  huge = each("0", "10^10^12")
+  for zeros in 11_090..11_250 by 5 {
+    formula = parser.parse("{huge}+10^{zeros}+1+3^{zeros * 2095 / 1000}-{huge}")
+    exactly = if_clear(formula, quick) else panic("every term is exact")
+    rough = if_clear(formula, Pass { ..quick, is_rough: true }) else continue
+    expect rough.holds_a_sum() == exactly.holds_a_sum()
+  }
+}
+
 type Factor = Int where 1 <= it <= 1000
 
 // With a lower line between short and long, every length around it can be tried.
