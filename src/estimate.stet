@@ -325,9 +325,14 @@ fn of_core(core: [Power], effort: Effort) -> Interval {
   proved require product_value(core) % 10 != 0
   claim result.value() == product_value(core)
 
-  // With the extra quarter, what isn't exact stays plainly long even if thousands of digits cancel.
   var longest = effort.short_digits
-  if effort.is_rough { longest = min(longest, cheap_digits(effort.precision)) }
+  if effort.is_rough {
+    // The bases are written out already, so as many digits as they have cost nothing more.
+    written = core.sum(factor => factor.base.bit_length()) / 3
+    longest = min(longest, cheap_digits(effort.precision) + written)
+  }
+
+  // With the extra quarter, what isn't exact stays plainly long even if thousands of digits cancel.
   exact_digits = max(digits.more(longest, longest / 4), effort.precision)
   if exact.evaluate(beginning.product_of(core), digits.enough_bits(exact_digits)) is some(n) {
     return Interval.exactly(Sparse(n))
