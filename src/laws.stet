@@ -47,6 +47,7 @@ pub proof fn twos_stay_below_tens(bits: Int, digits: Int, m: Int, n: Int) {
   require m >= 0, n >= 0, m * digits <= bits * n
   claim power(2, m) <= power(10, n)
 
+  // Raised to `digits`, the left side is at most (2^bits)^n, and the right side is (10^digits)^n.
   exponents_multiply(2, m, digits)
   exponents_multiply(2, bits, n)
   exponents_multiply(10, digits, n)

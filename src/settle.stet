@@ -39,7 +39,8 @@ pub fn settle(
   claim if fails :negative(offset) { formula.first_negative() == offset }
   claim if fails { formula.has_minus() }
 
-  // The quick pass takes any long exponent for tall, which is all that 7^7^7^7 - 1 needs.
+  // The quick pass takes any long exponent for tall, which is all that 7^7^7^7 - 1 needs. The rough
+  // one does too, and saves adding up many terms exactly.
   effort = Effort(first_precision, shown_digits, max_exponent_digits)
   full = Pass { top_effort: effort, is_quick: false, exponent_digits: max_exponent_digits }
   quick = Pass {
@@ -238,11 +239,8 @@ fn subtract(take left: Part, take right: Part, offset: Size, pass: Pass) -> Part
 
     // A rough pass leaves to the next one whatever that might write out.
     if size.least_bits() is some(bits)
-        and if effort.is_rough {
-          is_never_written_out(bits, effort)
-        } else {
-          is_long(bits, effort)
-        } {
+        and is_long(bits, effort)
+        and (not effort.is_rough or is_never_written_out(bits, effort)) {
       return :long(:sum(Sum(left.expression(), :minus, right.expression(), bits)), size)
     }
   }
