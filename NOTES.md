@@ -1,7 +1,11 @@
 # Notes
 
 ## Open questions
-None.
+- **Must a tower with a long sum inside always keep its first digits when a small number is added or
+  subtracted?** The ticket says so of any tower whose first digits are known. Nearly all do, but not
+  `(10^10^999999-1)^10+1` or `(5*10^10^12+5*10^10^12)^10^7*10^10^10^10-1`, whose digits run on in 9s
+  or 0s further than the bounds reach. I took those to fall under README.md's third limit, as the
+  ticket lets a term with a long sum inside do elsewhere. They still get their last digits.
 
 ## Rules that must always hold
 1. The last digits that I'm shown are those of the full number, however tall the tower is.

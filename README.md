@@ -77,7 +77,8 @@ it may be, and equal long terms needn't cancel.
 If only a tower's length is unknown, it keeps its first digits, but for a borrow, when a number up to
 `10^10^999999` with no too-long exponent is added or subtracted. So `3*10^10^10^10-10^10^999999`
 begins 2999. That bound is for the default limit on exponents. A larger number may leave the sum too
-tall, or the difference refused.
+tall, or the difference refused. A tower with a long sum inside can also lose its first digits if
+1,000 0s or 9s follow them, as `(10^10^999999-1)^10+1` does.
 
 ## How it works
 - **Last digits** are a remainder modulo a power of ten. Powers repeat in a cycle there, so an
@@ -94,14 +95,14 @@ tall, or the difference refused.
   10,000 digits. If those don't give the whole answer, it starts again (src/report.stet).
 
 Most questions take milliseconds. The beginning of `7^7^7^7` takes about 3 seconds, and each
-different exponent of that length adds a few more. A million first digits of `7^10^12` take about 10
-seconds, and a million last digits 2. Adding or subtracting a short number adds little to that.
-But a high power of a short number that's a hair from a power of ten, such as `(10^999999+7)^10^12`,
-takes about 20.
+different exponent of that length, or each term of a sum that has one, adds up to a few more. A
+million first digits of `7^10^12` take about 10 seconds, and a million last digits 2. Adding or
+subtracting a short number adds little to that. But a high power of a number that's a hair from a
+power of ten is slow: `(10^999999+7)^10^12` takes about 20, and `(10^10^12+1)^10^999999` two minutes.
 
 A sum of 10,000 powers, such as `1^200000+…+10000^200000`, takes about a second. It can still take
-minutes if its terms have to be written out: when dozens of its first digits cancel, when over 15,000
-digits are asked for, or when it's short and stands in an exponent or beside a too-tall tower.
+minutes when dozens of its first digits cancel, when thousands of digits are asked for, or when most
+of it is short and it stands in an exponent or beside a too-tall tower.
 
 Many last digits of a tower are much slower. For `9^9^9^9`, 10,000 take 0.1 seconds, 100,000 take 10
 and a million take 11 minutes. The last 3,000 digits of a tower with 3,000 floors take 10 seconds.
@@ -124,6 +125,8 @@ Proved, for any expression and options, given that the library's big numbers and
 - A tower is only called too tall if an exponent, or a product of nested ones, really is over the
   limit. Only an expression with a sum or difference outside its exponents is called too close. In
   both cases the number is longer than the digits asked for, and its last digits are still given.
+- Given a number's groups of digits, the reader takes just the longest start that follows the rule
+  for commas. Splitting the text into those groups, and pointing to the comma, are only tested.
 - The search for last digits never goes on forever. But they're only printed once the rest of the
   answer is ready, and nothing is proved about how long an answer takes.
 
@@ -131,19 +134,24 @@ The proofs start from the expression and the options as they were read, and are 
 that do get printed. So these are only tested:
 - **Reading the expression and the options,** and wording a refusal. Every text of up to 8
   characters, made of numbers, operators, brackets and spaces, is compared with a second reader, as
-  far as its first mistake. So is every text of up to 7 that may also have `×` and `−`. Commas are
-  tried in every pattern of up to five groups, with up to five digits in each.
-- **That commas, `×` and `−` change no answer, and that a refusal points to the right character.**
-  600 expressions, some with slips, are run in both forms and compared.
+  far as its first mistake. So is every text of up to 7 that may also have `×` and `−`, and of up to
+  5 with an en dash and an article's spaces. Commas are tried in every pattern of up to five groups,
+  with up to five digits in each.
+- **That commas, printed signs and spaces change no answer, and that a refusal points to the right
+  character.** 600 expressions, some with slips, are run in both forms and compared.
 - **That sums within the limits above are answered.** The proofs would let any subtraction be
   refused with "can't tell", and any long sum be too close to call. Whole answers are compared with
-  Python's, and with numbers written out, and are tried where 1,000 digits cancel.
+  Python's, and with numbers written out, and are tried where 1,000 digits cancel. Rows of
+  thousands of powers are timed.
+- **That huge terms that cancel are never written out.** Answers are compared with and without them,
+  where what's left is on the line between short and long.
 - **That an answer comes at all.** Working out sums, checking subtractions and searching for first
   digits aren't proved to end. That search is tested on its hardest cases too, where a number lies
   right beside a change in its first digits.
 - **Which towers over the limit are answered anyway,** such as `3 * 10^10^10^10` and
   `1^9^9^9^9 * 7^100`, and that the rest are given up on. Whole answers are compared with Python's,
-  for bracketed bases, tall towers, and exponents on both sides of the limit.
+  for bracketed bases, tall towers, and exponents on both sides of the limit. The lowest such towers
+  are tried beside the largest numbers that have to leave them their first digits.
 - **That it doesn't crash,** which is tried on expressions of up to 128 KiB. Overflow, division by
   zero and a negative difference are checked as it runs, and would stop it before it printed
   anything.
