@@ -1,10 +1,22 @@
 // These tests run the real main on a simulated machine.
 import server/scenarios { CommandResult, run_command }
 
+const too_close = "unknown, as it's too close to call"
+const cannot_tell = "can't tell which side is larger, or by how much"
+const ungrouped = "expected commas that group a whole number, as in 1,000,000"
+
 fn with_tool(scene: fn()) { scenarios.run(main, autostart: false, scene) }
 
 fn answer(length: Str, first: Str, last: Str) -> CommandResult {
   CommandResult { stdout: "length: {length}\nfirst:  {first}\nlast:   {last}\n" }
+}
+
+fn refusal(message: Str) -> CommandResult {
+  CommandResult { exit_code: 2, stderr: "ends: {message}\n" }
+}
+
+fn too_tall(limit: Str = "1,000,000") -> Text {
+  "unknown, as the tower is too tall (an exponent has more than {limit} digits)"
 }
 
 test "seven to the trillionth power" with scenarios {
@@ -40,13 +52,10 @@ test "a very long length is shortened, unless it's wanted in full" with scenario
 
 test "a tower that's too tall still has its last digits" with scenarios {
   with_tool(() => {
-    too_tall = "unknown, as the tower is too tall (an exponent has more than"
-    expect run_command("9^9^9^9 -l 10")
-      == answer("unknown", "{too_tall} 1,000,000 digits)", "...1045865289")
+    expect run_command("9^9^9^9 -l 10") == answer("unknown", too_tall(), "...1045865289")
     expect run_command("9^9^9 -l 10 --max-exponent-digits 8")
-      == answer("unknown", "{too_tall} 8 digits)", "...2627177289")
-    expect run_command("3*10^10^10^10 -f 4 -l 4")
-      == answer("{too_tall} 1,000,000 digits)", "3000...", "...0000")
+      == answer("unknown", too_tall("8"), "...2627177289")
+    expect run_command("3*10^10^10^10 -f 4 -l 4") == answer(too_tall(), "3000...", "...0000")
   })
 }
 
@@ -60,9 +69,8 @@ test "a number that's shown whole at its end isn't too tall at its beginning" wi
 
 test "a tower that's too tall for the highest limit is given up on at once" with scenarios {
   with_tool(() => {
-    too_tall = "unknown, as the tower is too tall (an exponent has more than"
     expect run_command("9^9^9^9^9 -l 10 --max-exponent-digits 1000000000000")
-      == answer("unknown", "{too_tall} 1,000,000,000,000 digits)", "...4931945289")
+      == answer("unknown", too_tall("1,000,000,000,000"), "...4931945289")
   })
 }
 
@@ -121,10 +129,9 @@ test "an en dash and an article's spaces are read too" with scenarios {
 
 test "a sum says what it can if it's too tall or too close to call" with scenarios {
   with_tool(() => {
-    too_tall = "unknown, as the tower is too tall (an exponent has more than 1,000,000 digits)"
-    too_close = "unknown, as it's too close to call"
-    expect run_command("3*10^10^10^10-1 -f 5 -l 5") == answer(too_tall, "29999...", "...99999")
-    expect run_command("9^9^9^9-45865290 --last 10") == answer("unknown", too_tall, "...0999999999")
+    expect run_command("3*10^10^10^10-1 -f 5 -l 5") == answer(too_tall(), "29999...", "...99999")
+    expect run_command("9^9^9^9-45865290 --last 10")
+      == answer("unknown", too_tall(), "...0999999999")
     expect run_command("10^10^12+7^10^12-7^10^12 -l 3") == answer("unknown", too_close, "...000")
     expect run_command("2*10^10^12+7^10^12-7^10^12 -l 3")
       == answer("1,000,000,000,001 digits", too_close, "...000")
@@ -148,43 +155,34 @@ test "many terms get the answer that few would, where bounds alone don't give it
 
 test "huge terms that cancel aren't written out" with scenarios {
   with_tool(() => {
-    too_tall = "unknown, as the tower is too tall (an exponent has more than 1,000,000 digits)"
     small = "10^10+10^20+10^30+10^40+10^50+10^60+10^70+10^80"
     expect run_command("7^((10^10^100+10^1111113+{small}-10^10^100)*1+1)")
-      == answer("unknown", too_tall, "...68589642000000000007")
+      == answer("unknown", too_tall(), "...68589642000000000007")
   })
-}
-
-fn refusal(message: Str) -> CommandResult {
-  CommandResult { exit_code: 2, stderr: "ends: {message}\n" }
 }
 
 test "a subtraction is refused if it goes below zero, or if that can't be told" with scenarios {
   with_tool(() => {
     expect run_command("3-5+10") == refusal("character 2: the result is negative")
     expect run_command("2^10^12-3^10^12+5^10^12") == refusal("character 8: the result is negative")
-    expect run_command("9^9^9^9-8^8^8^8")
-      == refusal("character 8: can't tell which side is larger, or by how much")
+    expect run_command("9^9^9^9-8^8^8^8") == refusal("character 8: {cannot_tell}")
   })
 }
 
 test "a refusal counts each comma and printed sign as one character" with scenarios {
   with_tool(() => {
     expect run_command("2×3−1−6") == refusal("character 6: the result is negative")
-    expect run_command("2×9^9^9^9−8^8^8^8")
-      == refusal("character 10: can't tell which side is larger, or by how much")
+    expect run_command("2×9^9^9^9−8^8^8^8") == refusal("character 10: {cannot_tell}")
     expect run_command("2×3−1x4") == refusal("character 6: expected +, -, * or ^")
     expect run_command("1,000×2−2,001") == refusal("character 8: the result is negative")
     expect run_command("2^1,000,") == refusal("character 8: expected +, -, * or ^")
-    expect run_command("1,000−2×1,5")
-      == refusal("character 10: expected commas that group a whole number, as in 1,000,000")
+    expect run_command("1,000−2×1,5") == refusal("character 10: {ungrouped}")
     expect run_command("2^−1") == refusal("character 3: expected a whole number or (")
   })
 }
 
 test "a number that has lost a digit is refused" with scenarios {
   with_tool(() => {
-    ungrouped = "expected commas that group a whole number, as in 1,000,000"
     expect run_command("2,996,863,34,895×2^1290000-1") == refusal("character 10: {ungrouped}")
     expect run_command("1,000,00,000") == refusal("character 6: {ungrouped}")
     expect run_command("2^136,27,841−1") == refusal("character 6: {ungrouped}")
@@ -195,8 +193,7 @@ test "a number that has lost a digit is refused" with scenarios {
 
 test "a bad expression or option is refused" with scenarios {
   with_tool(() => {
-    expect run_command("2/3")
-      == CommandResult { exit_code: 2, stderr: "ends: character 2: expected +, -, * or ^\n" }
+    expect run_command("2/3") == refusal("character 2: expected +, -, * or ^")
     for arguments in ["", "2 3", "-2", "2 --first 0", "2 --last -1", "2 --last 1000000000001"] {
       result = run_command(arguments)
       expect result.exit_code == 2 and result.stdout == ""
