@@ -5,6 +5,9 @@ const too_close = "unknown, as it's too close to call"
 const cannot_tell = "can't tell which side is larger, or by how much"
 const ungrouped = "expected commas that group a whole number, as in 1,000,000"
 
+// This sum is barely too long to be written out, and has too many blocks to be multiplied exactly.
+const only_just_long = "10^1111113+10^10+10^20+10^30+10^40+10^50+10^60+10^70+10^80"
+
 fn with_tool(scene: fn()) { scenarios.run(main, autostart: false, scene) }
 
 fn answer(length: Str, first: Str, last: Str) -> CommandResult {
@@ -47,6 +50,10 @@ test "a very long length is shortened, unless it's wanted in full" with scenario
       == answer("10" + ",000".repeat(32) + ",001 digits", "10...", "...00")
     expect run_command("10^10^49 -f 2 -l 2")
       == answer("10" + ",000".repeat(15) + ",001 digits", "10...", "...00")
+
+    length = "845,098,040,014,256,830,712,216,258,592,636,193,483,572,396,323,965,406,503,635"
+    expect run_command("7^10^60 --full-length -f 5 -l 5")
+      == answer("{length} digits", "89891...", "...00001")
   })
 }
 
@@ -132,6 +139,10 @@ test "a sum says what it can if it's too tall or too close to call" with scenari
     expect run_command("3*10^10^10^10-1 -f 5 -l 5") == answer(too_tall(), "29999...", "...99999")
     expect run_command("9^9^9^9-45865290 --last 10")
       == answer("unknown", too_tall(), "...0999999999")
+    expect run_command("9^9^9-1 --max-exponent-digits 8")
+      == answer("unknown", too_tall("8"), "...99359681422627177288")
+    expect run_command("(10^10^12+7^10^9)*10^10^10^10-1")
+      == answer(too_tall(), "10000000000000000000...", "...99999999999999999999")
     expect run_command("10^10^12+7^10^12-7^10^12 -l 3") == answer("unknown", too_close, "...000")
     expect run_command("2*10^10^12+7^10^12-7^10^12 -l 3")
       == answer("1,000,000,000,001 digits", too_close, "...000")
@@ -153,10 +164,26 @@ test "many terms get the answer that few would, where bounds alone don't give it
   })
 }
 
+test "a short sum of many terms is answered if they cancel, or are over the limit" with scenarios {
+  with_tool(() => {
+    expect run_command("3^20000+1+2+3+4+5+6+7-3^20000") == answer("2 digits", "28", "28")
+
+    powers = "1^50000+2^50000+3^50000+4^50000+5^50000+6^50000+7^50000+8^50000"
+    expect run_command("{powers} --max-exponent-digits 4")
+      == answer("45,155 digits", "31575453528088480246...", "...51926329409499328132")
+  })
+}
+
+test "one can be taken from a sum that's only just long" with scenarios {
+  with_tool(() => {
+    expect run_command("({only_just_long})*1-1")
+      == answer("1,111,114 digits", "10000000000000000000...", "...00000000009999999999")
+  })
+}
+
 test "huge terms that cancel aren't written out" with scenarios {
   with_tool(() => {
-    small = "10^10+10^20+10^30+10^40+10^50+10^60+10^70+10^80"
-    expect run_command("7^((10^10^100+10^1111113+{small}-10^10^100)*1+1)")
+    expect run_command("7^((10^10^100+{only_just_long}-10^10^100)*1+1)")
       == answer("unknown", too_tall(), "...68589642000000000007")
   })
 }
