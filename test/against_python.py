@@ -115,36 +115,12 @@ def beginning(expression, count, last_count, limit):
     return None if groups else length, first + "..."
 
 
-def check(expression, first_count, last_count, limit=DEFAULT_LIMIT):
-    """Returns the kind of answer that was expected and found."""
-    length, first = beginning(expression, first_count, last_count, limit)
-    too_tall = f"unknown, as the tower is too tall (an exponent has more than {limit:,} digits)"
-    if first is None:
-        kind, length, first = "last digits only", "unknown", too_tall
-    elif length is None:
-        kind, length = "no length", too_tall
-    else:
-        kind = "both ends" if first.endswith("...") else "whole"
-        length = "1 digit" if length == 1 else f"{length:,} digits"
-
-    last = str(residue(expression, 10**last_count))
-    if capped(expression) >= 10**last_count:
-        last = "..." + last.zfill(last_count)
-
-    arguments = [written(expression), "--first", str(first_count), "--last", str(last_count)]
-    arguments += ["--full-length", "--max-exponent-digits", str(limit)]
-    found = subprocess.check_output([os.environ["PROGRAM"], *arguments], text=True, timeout=60)
-    expected = f"length: {length}\nfirst:  {first}\nlast:   {last}\n"
-    assert found == expected, f"{arguments}\nexpected:\n{expected}found:\n{found}"
-    return kind
-
-
 class Negative(Exception):
-    pass
+    """A subtraction goes below zero. This holds the position of its `-`."""
 
 
 class Unclear(Exception):
-    """The model can't tell, so the ticket may not require an answer."""
+    """The two sides of a subtraction are too near for these bounds to tell which is larger."""
 
 
 DOWN, UP = (
@@ -197,6 +173,52 @@ def run(*arguments):
     return done.returncode, done.stdout, done.stderr
 
 
+@contextlib.contextmanager
+def promptly(what):
+    """Goes by the processor's time and not the clock's, which a busy machine would run out."""
+    before = resource.getrusage(resource.RUSAGE_CHILDREN).ru_utime
+    yield
+    seconds = resource.getrusage(resource.RUSAGE_CHILDREN).ru_utime - before
+    assert seconds < 5, (what, seconds)
+
+
+def last_line(expression, count, is_longer):
+    last = str(residue(expression, 10**count))
+    return f"last:   {'...' + last.zfill(count) if is_longer else last}\n"
+
+
+def answer(length, first, last, limit=DEFAULT_LIMIT):
+    """Words what `run` should return. None is for what a too-tall tower leaves unknown."""
+    too_tall = f"unknown, as the tower is too tall (an exponent has more than {limit:,} digits)"
+    if first is None:
+        length, first = "unknown", too_tall
+    elif length is None:
+        length = too_tall
+    else:
+        length = "1 digit" if length == 1 else f"{length:,} digits"
+    return 0, f"length: {length}\nfirst:  {first}\n{last}", ""
+
+
+def refusal(position, reason):
+    return 2, "", f"ends: character {position}: {reason}\n"
+
+
+def check_product(expression, first_count, last_count, limit=DEFAULT_LIMIT):
+    """Returns the kind of answer that was expected and found."""
+    length, first = beginning(expression, first_count, last_count, limit)
+    last = last_line(expression, last_count, capped(expression) >= 10**last_count)
+    arguments = [written(expression), "--first", first_count, "--last", last_count]
+    arguments += ["--full-length", "--max-exponent-digits", limit]
+    expected, found = answer(length, first, last, limit), run(*arguments)
+    assert found == expected, f"{arguments}\nexpected: {expected}\nfound:    {found}"
+
+    if first is None:
+        return "last digits only"
+    if length is None:
+        return "no length"
+    return "both ends" if first.endswith("...") else "whole"
+
+
 def check_sum(expression, first_count, last_count):
     """Returns the kind of answer that was expected and found."""
     text = written(expression)
@@ -204,26 +226,22 @@ def check_sum(expression, first_count, last_count):
     try:
         low, high = bounds(expression, (at + 1 for at, char in enumerate(text) if char == "-"))
     except Negative as position:
-        message = f"ends: character {position}: the result is negative\n"
-        assert found == (2, "", message), (text, found)
+        assert found == refusal(position, "the result is negative"), (text, found)
         return "negative"
     except Unclear:
         assert found[0] in (0, 2), (text, found)
         return "unclear"
 
     length, first = ends_of(low, first_count)
-    last = str(residue(expression, 10**last_count))
-    if length > last_count:
-        last = "..." + last.zfill(last_count)
+    last = last_line(expression, last_count, length > last_count)
 
     # A rounded upper bound can't tell 999... from the power of ten above it.
     if (length, first) != ends_of(high, first_count):
-        assert found[0] == 0 and found[1].endswith(f"last:   {last}\n"), (text, found)
+        assert found[0] == 0 and found[1].endswith(last), (text, found)
         return "close"
 
-    shown = "1 digit" if length == 1 else f"{length:,} digits"
     first += "..." if length > first_count else ""
-    assert found == (0, f"length: {shown}\nfirst:  {first}\nlast:   {last}\n", ""), (text, found)
+    assert found == answer(length, first, last), (text, found)
     return "long" if length > 1_000_000 else "short"
 
 
@@ -237,14 +255,15 @@ def check_printed(text):
     """Compares a plain text with an article's form of it, and returns the reason for any refusal."""
     tokens = re.findall(r"\d+|.", text)
     printed = [as_printed(token) for token in tokens]
-    code, answer, error = run(text)
+    expected = code, _, error = run(text)
     reason = None
     if code != 0:
         position, reason = re.fullmatch(r"ends: character (\d+): (.*)\n", error).groups()
+        assert expected == refusal(position, reason), text
         before = len(re.findall(r"\d+|.", text[: int(position) - 1]))
-        error = f"ends: character {len(''.join(printed[:before])) + 1}: {reason}\n"
+        expected = refusal(len("".join(printed[:before])) + 1, reason)
 
-    assert run("".join(printed)) == (code, answer, error), printed
+    assert run("".join(printed)) == expected, printed
     return reason
 
 
@@ -279,15 +298,6 @@ def sum_of_powers(length):
     return total
 
 
-@contextlib.contextmanager
-def promptly(what):
-    """Goes by the processor's time and not the clock's, which a busy machine would run out."""
-    before = resource.getrusage(resource.RUSAGE_CHILDREN).ru_utime
-    yield
-    seconds = resource.getrusage(resource.RUSAGE_CHILDREN).ru_utime - before
-    assert seconds < 5, (what, seconds)
-
-
 def any_exponent():
     height = rng.choice([1, 1, 2, 2, 2, 3, 3, 4, 7])
     floors = [rng.choice([0, 1, 2, 2, 2, 3, 3, 3, 4, 5, 6, 9, 10, 20]) for _ in range(height)]
@@ -312,13 +322,13 @@ for _ in range(200):
     count = rng.randint(1, 4)
     towers = [(rng.choice(BASES), rng.randint(2, 30), rng.randint(12, 150)) for _ in range(count)]
     expression = product(*(tower(*floors) for floors in towers))
-    assert check(expression, rng.randint(1, 120), rng.randint(1, 400)) == "both ends"
+    assert check_product(expression, rng.randint(1, 120), rng.randint(1, 400)) == "both ends"
 
-check(tower(5, 5, 3125), 1500, 3000)
+check_product(tower(5, 5, 3125), 1500, 3000)
 
 # These have bracketed bases and towers of up to eight floors, and each kind of answer is common.
 kinds = collections.Counter(
-    check(any_expression(4), rng.randint(1, 60), rng.randint(1, 200), rng.randint(3, 150))
+    check_product(any_expression(4), rng.randint(1, 60), rng.randint(1, 200), rng.randint(3, 150))
     for _ in range(1500)
 )
 assert len(kinds) == 4 and min(kinds.values()) >= 40, kinds
@@ -327,10 +337,10 @@ assert len(kinds) == 4 and min(kinds.values()) >= 40, kinds
 for limit in [3, 4, 9, 10, 19, 20, 21, 50, 301]:
     for base in [2, 7, 10, 50, product(4, 25), product(3, tower(10, 1))]:
         kind = "no length" if capped(base) in (10, 100) else "last digits only"
-        assert check(tower(base, 10**limit - 1), 30, 30, limit) == "both ends"
-        assert check(tower(tower(base, 9), 10**limit // 9), 30, 30, limit) == "both ends"
-        assert check(tower(base, 10, limit), 30, 30, limit) == kind
-        assert check(tower(tower(base, 2, limit), 5, limit), 30, 30, limit) == kind
+        assert check_product(tower(base, 10**limit - 1), 30, 30, limit) == "both ends"
+        assert check_product(tower(tower(base, 9), 10**limit // 9), 30, 30, limit) == "both ends"
+        assert check_product(tower(base, 10, limit), 30, 30, limit) == kind
+        assert check_product(tower(tower(base, 2, limit), 5, limit), 30, 30, limit) == kind
 
 # The terms of each of these are of about the same length, so that their first digits meet.
 kinds = collections.Counter(
@@ -359,10 +369,8 @@ for _ in range(200):
     other = rng.choice([tower(rng.choice(BASES), 9, 9), tower(8, 8, 8, 8), rng.choice(BASES)])
     total = rng.choice([(tall, "+", other), (other, "+", tall), (tall, "-", rng.choice(BASES))])
     expression = rng.choice([total, product(6, total), tower(total, 3), tower(12, total)])
-    last = str(residue(expression, 10**40)).zfill(40)
-    too_tall = "unknown, as the tower is too tall (an exponent has more than 1,000,000 digits)"
-    expected = f"length: unknown\nfirst:  {too_tall}\nlast:   ...{last}\n"
-    assert run(written(expression), "--last", 40) == (0, expected, ""), expression
+    expected = answer(None, None, last_line(expression, 40, is_longer=True))
+    assert run(written(expression), "--last", 40) == expected, expression
 
 # An article's form gets the same answer, or is refused at the same token. A third have a slip.
 kinds = collections.Counter()
