@@ -1,6 +1,9 @@
 #!/usr/bin/env python3
 """Compares the built program, $PROGRAM, with Python's own integers and logarithms.
 
+It runs every test, or those that are named, as in `test/against_python.py test_sums`. Each test
+draws from its own generator, so it draws the same whatever else runs.
+
 An expression here is a number, or a tuple (left, operator, right).
 """
 import collections
@@ -17,10 +20,14 @@ import sys
 sys.set_int_max_str_digits(0)
 sys.setrecursionlimit(10_000)
 
+SEED = 1
 BASES = [2, 3, 4, 5, 6, 7, 8, 10, 12, 15, 20, 25, 50, 99, 101, 125, 1024, 2027, 10**30 - 1, 3**200]
 DEFAULT_LIMIT = 1_000_000
 SPACES = " \u00a0\u2009\u202f"
 HUGE = 10**5000  # This stands for any number from here up, and counts as a too-long exponent.
+
+
+# Building and writing expressions
 
 
 def tower(base, *floors):
@@ -40,6 +47,9 @@ def written(expression, bare="+-*^"):
     bare_left, bare_right = {"*": ("*^", "^"), "^": ("", "^")}.get(operator, ("+-*^", "*^"))
     text = written(left, bare_left) + operator + written(right, bare_right)
     return text if operator in bare else f"({text})"
+
+
+# Python's own arithmetic
 
 
 def capped(expression):
@@ -166,6 +176,9 @@ def ends_of(bound, count):
     return length, digits.ljust(count, "0")[: min(count, length)]
 
 
+# Running the program, and comparing
+
+
 def run(*arguments):
     done = subprocess.run(
         [os.environ["PROGRAM"], *map(str, arguments)], capture_output=True, text=True, timeout=60
@@ -245,16 +258,10 @@ def check_sum(expression, first_count, last_count):
     return "long" if length > 1_000_000 else "short"
 
 
-def as_printed(token):
-    signs = {"*": "×", "-": rng.choice("\u2212\u2013")}
-    form = f"{int(token):,}" if token.isdigit() else signs.get(token, token)
-    return rng.choice([form, form, token]) + "".join(rng.choices(SPACES, k=rng.choice([0, 0, 1, 2])))
-
-
-def check_printed(text):
-    """Compares a plain text with an article's form of it, and returns the reason for any refusal."""
+def check_printed(rng, text):
+    """Compares a plain text with an article's form of it, and returns any refusal's reason."""
     tokens = re.findall(r"\d+|.", text)
-    printed = [as_printed(token) for token in tokens]
+    printed = [as_printed(rng, token) for token in tokens]
     expected = code, _, error = run(text)
     reason = None
     if code != 0:
@@ -267,7 +274,17 @@ def check_printed(text):
     return reason
 
 
-def any_term(length):
+# Drawing expressions
+
+
+def as_printed(rng, token):
+    signs = {"*": "×", "-": rng.choice("\u2212\u2013")}
+    form = f"{int(token):,}" if token.isdigit() else signs.get(token, token)
+    chosen = rng.choice([form, form, token])
+    return chosen + "".join(rng.choices(SPACES, k=rng.choice([0, 0, 1, 2])))
+
+
+def any_term(rng, length):
     """Returns a small number, or a power that has about `length` digits."""
     if rng.random() < 0.25:
         return rng.choice([0, 1, 1, 2, 9, 10, 999])
@@ -277,135 +294,184 @@ def any_term(length):
     return product(rng.randint(1, 12), tower(base, rng.choice([exponent, (exponent + 1, "-", 1)])))
 
 
-def any_sum(depth, length):
+def any_sum(rng, depth, length):
     if depth == 0:
-        return any_term(length)
+        return any_term(rng, length)
 
     operator = rng.choice("+++--*^")
-    left = any_sum(depth - 1, length)
+    left = any_sum(rng, depth - 1, length)
     if operator == "^":
         return tower(left, rng.choice([0, 1, 2, 3, 17]))
-    return (left, operator, any_sum(rng.randrange(depth), length))
+    return (left, operator, any_sum(rng, rng.randrange(depth), length))
 
 
-def sum_of_powers(length):
+def sum_of_powers(rng, length):
     """Returns a row of 2,000 powers, of which the largest has about `length` digits."""
     exponent = round(length / math.log10(2000))
-    bases, signs = rng.choice([(range(1, 2001), "+"), (range(2000, 0, -1), rng.choice(["+", "+-"]))])
+    rising, falling = range(1, 2001), range(2000, 0, -1)
+    bases, signs = rng.choice([(rising, "+"), (falling, rng.choice(["+", "+-"]))])
     total = tower(bases[0], exponent)
     for base in bases[1:]:
         total = (total, rng.choice(signs), tower(base, exponent))
     return total
 
 
-def any_exponent():
+def any_exponent(rng):
     height = rng.choice([1, 1, 2, 2, 2, 3, 3, 4, 7])
     floors = [rng.choice([0, 1, 2, 2, 2, 3, 3, 3, 4, 5, 6, 9, 10, 20]) for _ in range(height)]
     return product(tower(*floors), rng.randint(0, 99)) if rng.random() < 0.2 else tower(*floors)
 
 
-def any_expression(depth):
+def any_expression(rng, depth):
     shape = rng.choice(["number", "product", "power", "power", "pair"]) if depth else "number"
     if shape == "number":
         return rng.choice(BASES + [0, 1, 1, 10, 100, 1000])
     if shape == "product":
-        return product(any_expression(depth - 1), any_expression(depth - 1))
+        return product(any_expression(rng, depth - 1), any_expression(rng, depth - 1))
     if shape == "power":
-        return tower(any_expression(depth - 1), any_exponent())
+        return tower(any_expression(rng, depth - 1), any_exponent(rng))
 
-    shared = any_exponent()  # Twos and fives under this may or may not pair up.
+    shared = any_exponent(rng)  # Twos and fives under this may or may not pair up.
     return product(tower(rng.choice([2, 4, 20]), shared), tower(rng.choice([5, 25, 50]), shared))
 
 
-rng = random.Random(1)
-for _ in range(200):
-    count = rng.randint(1, 4)
-    towers = [(rng.choice(BASES), rng.randint(2, 30), rng.randint(12, 150)) for _ in range(count)]
-    expression = product(*(tower(*floors) for floors in towers))
-    assert check_product(expression, rng.randint(1, 120), rng.randint(1, 400)) == "both ends"
+# The tests
 
-check_product(tower(5, 5, 3125), 1500, 3000)
 
-# These have bracketed bases and towers of up to eight floors, and each kind of answer is common.
-kinds = collections.Counter(
-    check_product(any_expression(4), rng.randint(1, 60), rng.randint(1, 200), rng.randint(3, 150))
-    for _ in range(1500)
-)
-assert len(kinds) == 4 and min(kinds.values()) >= 40, kinds
+def test_products_of_powers(rng):
+    """Products of up to four powers have both ends, under exponents of up to 222 digits."""
+    for _ in range(200):
+        count = rng.randint(1, 4)
+        towers = [
+            (rng.choice(BASES), rng.randint(2, 30), rng.randint(12, 150)) for _ in range(count)
+        ]
+        expression = product(*(tower(*floors) for floors in towers))
+        assert check_product(expression, rng.randint(1, 120), rng.randint(1, 400)) == "both ends"
 
-# The longest exponent that's allowed is all nines, whether it's one number or nested ones.
-for limit in [3, 4, 9, 10, 19, 20, 21, 50, 301]:
-    for base in [2, 7, 10, 50, product(4, 25), product(3, tower(10, 1))]:
-        kind = "no length" if capped(base) in (10, 100) else "last digits only"
-        assert check_product(tower(base, 10**limit - 1), 30, 30, limit) == "both ends"
-        assert check_product(tower(tower(base, 9), 10**limit // 9), 30, 30, limit) == "both ends"
-        assert check_product(tower(base, 10, limit), 30, 30, limit) == kind
-        assert check_product(tower(tower(base, 2, limit), 5, limit), 30, 30, limit) == kind
 
-# The terms of each of these are of about the same length, so that their first digits meet.
-kinds = collections.Counter(
-    check_sum(any_sum(3, length), rng.randint(1, 60), rng.randint(1, 200))
-    for length in [5, 60, 10**8, 10**12] * 375
-)
-assert min(kinds["negative"], kinds["short"], kinds["long"]) >= 200, kinds
-assert kinds["unclear"] <= 50, kinds
+def test_many_digits(_rng):
+    """Thousands of digits are right at each end of a tower."""
+    check_product(tower(5, 5, 3125), 1500, 3000)
 
-# These have enough terms for a rough try, and are too long for it to write out.
-kinds = collections.Counter(
-    check_sum(any_sum(7, length), rng.randint(1, 60), rng.randint(1, 200))
-    for length in [9000, 20_000, 10**8] * 60
-)
-assert min(kinds["negative"], kinds["short"], kinds["long"]) >= 10, kinds
 
-# These cancel up to 800 digits, before they're raised to a power.
-for cancelled in [30, 50, 200, 800]:
-    term = tower(rng.choice([3, 7, 2027]), 10**8)
-    difference = (product(10**cancelled + 7, term), "-", product(10**cancelled, (term, "+", 1)))
-    assert check_sum(tower(difference, 10**9), 20, 20) == "long"
+def test_nested_products(rng):
+    """Bracketed bases and towers of up to eight floors get each kind of answer."""
+    kinds = collections.Counter(
+        check_product(
+            any_expression(rng, 4), rng.randint(1, 60), rng.randint(1, 200), rng.randint(3, 150)
+        )
+        for _ in range(1500)
+    )
+    assert len(kinds) == 4 and min(kinds.values()) >= 40, kinds
 
-# A tall tower plus anything, or minus a short number, has its last digits in any position.
-for _ in range(200):
-    tall = tower(rng.choice([2, 3, 6, 7, 15]), 9, 9, rng.randint(9, 99))
-    other = rng.choice([tower(rng.choice(BASES), 9, 9), tower(8, 8, 8, 8), rng.choice(BASES)])
-    total = rng.choice([(tall, "+", other), (other, "+", tall), (tall, "-", rng.choice(BASES))])
-    expression = rng.choice([total, product(6, total), tower(total, 3), tower(12, total)])
-    expected = answer(None, None, last_line(expression, 40, is_longer=True))
-    assert run(written(expression), "--last", 40) == expected, expression
 
-# An article's form gets the same answer, or is refused at the same token. A third have a slip.
-kinds = collections.Counter()
-for length in [5, 60, 10**8, 10**12] * 150:
-    text = written(any_sum(3, length))
-    at = rng.randint(1, len(text))
-    slip = rng.choice("x()") if rng.random() < 1 / 3 else ""
-    kinds[check_printed(text[:at] + slip + text[at:])] += 1
-assert len(kinds) >= 5 and min(kinds[None], kinds["the result is negative"]) >= 100, kinds
+def test_exponent_limit(_rng):
+    """The longest exponent that's allowed is all nines, whether it's one number or nested ones."""
+    for limit in [3, 4, 9, 10, 19, 20, 21, 50, 301]:
+        for base in [2, 7, 10, 50, product(4, 25), product(3, tower(10, 1))]:
+            kind = "no length" if capped(base) in (10, 100) else "last digits only"
+            for allowed in [tower(base, 10**limit - 1), tower(tower(base, 9), 10**limit // 9)]:
+                assert check_product(allowed, 30, 30, limit) == "both ends"
+            for too_long in [tower(base, 10, limit), tower(tower(base, 2, limit), 5, limit)]:
+                assert check_product(too_long, 30, 30, limit) == kind
 
-# Huge terms that cancel change nothing, even where what's left is on the line between short and
-# long. A rough try draws that line lower.
-on_the_line = [1_111_111, 1_111_112, 1_111_113, 1_111_114, 1_112_000, 1_114_000]
-for lengths in [on_the_line, range(8530, 8570)] * 60:
-    zeros = rng.choice(lengths)
-    left_over = "+".join(f"10^{n}" for n in [zeros, *range(10, rng.choice([20, 100, 100]), 10)])
-    alike = f"3^{int(zeros / math.log10(3))}"
-    step = rng.choice(["*1", "*2", "^1"]) + rng.choice(["+1", "+1", "-1", f"+{alike}"])
-    form, *options = rng.choice([["7^({})"], ["7^({})"], ["{}", "-l", 1_000_000], ["({})^2"]])
-    huge = rng.choice(["10^10^100", "3*10^10^20"])
-    plain = run(form.format(f"({left_over}){step}"), *options)
-    cancelled = run(form.format(f"({huge}+{left_over}-{huge}){step}"), *options)
-    assert cancelled[:2] == plain[:2] and plain[0] in (0, 2), (form, huge, left_over, step)
 
-# A row of powers is quick at any length, whether it's the whole expression, a factor or a base.
-for length in [10**4, 10**5, 500_000, 10**6, 1_200_000, 2 * 10**6, 4 * 10**6, 10**8]:
-    total = sum_of_powers(length)
-    expression = rng.choice([total, total, product(7, total), tower(total, 3)])
-    with promptly(length):
-        kind = check_sum(expression, rng.randint(1, 60), rng.randint(1, 200))
-        assert kind in ("short", "long", "close"), (length, kind)
+def test_sums(rng):
+    """The terms of each of these are of about the same length, so that their first digits meet."""
+    kinds = collections.Counter(
+        check_sum(any_sum(rng, 3, length), rng.randint(1, 60), rng.randint(1, 200))
+        for length in [5, 60, 10**8, 10**12] * 375
+    )
+    assert min(kinds["negative"], kinds["short"], kinds["long"]) >= 200, kinds
+    assert kinds["unclear"] <= 50, kinds
 
-# So is a long one beside a tall tower, or as an exponent.
-for form in ["9^9^9^9+{}", "{}+3*10^10^10^10", "3*10^10^10^10-({})", "7^({})"]:
-    exponent = rng.randint(900_000, 1_500_000)
-    text = form.format("+".join(f"{base}^{exponent}" for base in range(1, 1001)))
-    with promptly((form, exponent)):
-        assert run(text)[0] == 0, (form, exponent)
+
+def test_sums_of_many_terms(rng):
+    """These have enough terms for a rough try, and are too long for it to write out.
+
+    Nine in ten are negative, so most other seeds draw too few that are long.
+    """
+    kinds = collections.Counter(
+        check_sum(any_sum(rng, 7, length), rng.randint(1, 60), rng.randint(1, 200))
+        for length in [9000, 20_000, 10**8] * 60
+    )
+    assert min(kinds["negative"], kinds["short"], kinds["long"]) >= 10, kinds
+
+
+def test_cancelled_digits(rng):
+    """These cancel up to 800 digits, before they're raised to a power."""
+    for cancelled in [30, 50, 200, 800]:
+        term = tower(rng.choice([3, 7, 2027]), 10**8)
+        difference = (product(10**cancelled + 7, term), "-", product(10**cancelled, (term, "+", 1)))
+        assert check_sum(tower(difference, 10**9), 20, 20) == "long"
+
+
+def test_tall_sums(rng):
+    """A tall tower plus anything, or minus a short number, has its last digits in any position."""
+    for _ in range(200):
+        tall = tower(rng.choice([2, 3, 6, 7, 15]), 9, 9, rng.randint(9, 99))
+        other = rng.choice([tower(rng.choice(BASES), 9, 9), tower(8, 8, 8, 8), rng.choice(BASES)])
+        total = rng.choice([(tall, "+", other), (other, "+", tall), (tall, "-", rng.choice(BASES))])
+        expression = rng.choice([total, product(6, total), tower(total, 3), tower(12, total)])
+        expected = answer(None, None, last_line(expression, 40, is_longer=True))
+        assert run(written(expression), "--last", 40) == expected, expression
+
+
+def test_printed_forms(rng):
+    """An article's form gets the same answer, or is refused at the same token."""
+    kinds = collections.Counter()
+    for length in [5, 60, 10**8, 10**12] * 150:
+        text = written(any_sum(rng, 3, length))
+        at = rng.randint(1, len(text))
+        slip = rng.choice("x()") if rng.random() < 1 / 3 else ""
+        kinds[check_printed(rng, text[:at] + slip + text[at:])] += 1
+    assert len(kinds) >= 5 and min(kinds[None], kinds["the result is negative"]) >= 100, kinds
+
+
+def test_cancelled_terms(rng):
+    """Huge terms that cancel change nothing, even where what's left is on the line between short
+    and long. A rough try draws that line lower.
+    """
+    on_the_line = [1_111_111, 1_111_112, 1_111_113, 1_111_114, 1_112_000, 1_114_000]
+    for lengths in [on_the_line, range(8530, 8570)] * 60:
+        zeros = rng.choice(lengths)
+        left_over = "+".join(f"10^{n}" for n in [zeros, *range(10, rng.choice([20, 100, 100]), 10)])
+        alike = f"3^{int(zeros / math.log10(3))}"
+        step = rng.choice(["*1", "*2", "^1"]) + rng.choice(["+1", "+1", "-1", f"+{alike}"])
+        form, *options = rng.choice([["7^({})"], ["7^({})"], ["{}", "-l", 1_000_000], ["({})^2"]])
+        huge = rng.choice(["10^10^100", "3*10^10^20"])
+        plain = run(form.format(f"({left_over}){step}"), *options)
+        cancelled = run(form.format(f"({huge}+{left_over}-{huge}){step}"), *options)
+        assert cancelled[:2] == plain[:2] and plain[0] in (0, 2), (form, huge, left_over, step)
+
+
+def test_rows_of_powers(rng):
+    """A row of powers is quick at any length, as the whole expression, a factor or a base."""
+    for length in [10**4, 10**5, 500_000, 10**6, 1_200_000, 2 * 10**6, 4 * 10**6, 10**8]:
+        total = sum_of_powers(rng, length)
+        expression = rng.choice([total, total, product(7, total), tower(total, 3)])
+        with promptly(length):
+            kind = check_sum(expression, rng.randint(1, 60), rng.randint(1, 200))
+            assert kind in ("short", "long", "close"), (length, kind)
+
+
+def test_rows_with_towers(rng):
+    """A long row of powers is quick beside a tall tower, or as an exponent."""
+    for form in ["9^9^9^9+{}", "{}+3*10^10^10^10", "3*10^10^10^10-({})", "7^({})"]:
+        exponent = rng.randint(900_000, 1_500_000)
+        text = form.format("+".join(f"{base}^{exponent}" for base in range(1, 1001)))
+        with promptly((form, exponent)):
+            assert run(text)[0] == 0, (form, exponent)
+
+
+def main(names):
+    tests = {name: test for name, test in globals().items() if name.startswith("test_")}
+    if not tests.keys() >= set(names):
+        sys.exit(f"The tests are {', '.join(tests)}.")
+
+    for name in names or tests:
+        tests[name](random.Random(SEED))
+
+
+if __name__ == "__main__":
+    main(sys.argv[1:])
