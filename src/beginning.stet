@@ -26,30 +26,30 @@ pub const digits_per_place = 64
 pub data Beginning { digits: Text, length: Nat? }
 
 // Returns none if the tower is too tall, as it has an exponent with too many digits. A number of up
-// to `short_digits` digits is simply written out, so it never is.
+// to `whole_digits` digits is simply written out, so it never is.
 pub fn find(
   expression: Expression,
   count: DigitCount,
-  short_digits: DigitCount,
+  whole_digits: DigitCount,
   max_exponent_digits: DigitCount,
 ) -> Beginning? {
   spec number = expression.value()
-  proved require count <= short_digits and not expression.has_sum()
+  proved require count <= whole_digits and not expression.has_sum()
   claim if result is some(found) {
     found.digits == start_of(decimal(number), count)
       and if found.length is some(length) { length.value() == decimal(number).size }
   }
 
   // Nothing is unknown unless the tower really is too tall.
-  claim (factors.is_tall(expression, 1, max_exponent_digits) and number >= power(10, short_digits))
+  claim (factors.is_tall(expression, 1, max_exponent_digits) and number >= power(10, whole_digits))
     or (result is some(found) and found.length is not none)
 
-  if of_short(expression, count, short_digits) is some(short) { return short }
+  if of_short(expression, count, whole_digits) is some(short) { return short }
 
-  proof laws.power_grows(10, count, 10, short_digits)
+  proof laws.power_grows(10, count, 10, whole_digits)
   found = try factors.factor(expression, max_exponent_digits)
   core =
-    written_out(product_of(found.core), count, short_digits) else from_logarithm(found.core, count)
+    written_out(product_of(found.core), count, whole_digits) else from_logarithm(found.core, count)
 
   // The number is longer than `count`, so if its core isn't, then zeros make up the rest.
   proof zeros_make_up_the_rest(product_value(found.core), factors.zeros_at_end(number), count)
@@ -57,17 +57,17 @@ pub fn find(
 }
 
 // Returns none unless the number is short enough to write out.
-pub fn of_short(expression: Expression, count: DigitCount, short_digits: DigitCount) -> Beginning? {
+pub fn of_short(expression: Expression, count: DigitCount, whole_digits: DigitCount) -> Beginning? {
   spec number = expression.value()
   claim if result is some(found) {
     found.digits == start_of(decimal(number), count)
       and found.length is some(length)
       and length.value() == decimal(number).size
   } else {
-    number >= power(10, short_digits)
+    number >= power(10, whole_digits)
   }
 
-  short = try written_out(expression, count, short_digits)
+  short = try written_out(expression, count, whole_digits)
   Beginning { digits: short.digits, length: short.length }
 }
 
@@ -78,14 +78,14 @@ spec fn Measured.is_beginning_of(self, n: Int, count: Int) -> Bool {
   @digits == start_of(decimal(n), count) and @length.value() == decimal(n).size
 }
 
-fn written_out(expression: Expression, count: DigitCount, short_digits: DigitCount) -> Measured? {
+fn written_out(expression: Expression, count: DigitCount, whole_digits: DigitCount) -> Measured? {
   claim if result is some(found) {
     found.is_beginning_of(expression.value(), count)
   } else {
-    expression.value() >= power(10, short_digits)
+    expression.value() >= power(10, whole_digits)
   }
 
-  all_digits = (try exact.evaluate(expression, digits.enough_bits(short_digits))).decimal()
+  all_digits = (try exact.evaluate(expression, digits.enough_bits(whole_digits))).decimal()
   Measured { digits: all_digits.first_bytes(count), length: nat(all_digits.size) }
 }
 

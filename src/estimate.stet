@@ -8,10 +8,8 @@ import ./factors { Power, least_tall, product_value }
 import ./interval { Exact, Interval }
 import ./laws
 import ./naturals { nat, to_int }
+import ./shortness { Line }
 import ./sparse { Sparse }
-
-// A number with no more digits than this is *short*, and its sums are exact whatever cancels.
-pub const short_digits = 1_000_000
 
 // Under a lower limit than this, a tall tower might not outweigh a short number.
 pub const lowest_limit = 20
@@ -25,8 +23,7 @@ const highest_useful_limit = 1_000_000
 
 pub data Effort {
   precision: DigitCount,  // how many first digits of a term are found
-  // a term is exact if it has this many, leaving out the zeros at its end
-  short_digits: DigitCount,
+  line: Line,             // a term is exact if it's short by this line
   max_exponent_digits: DigitCount,
   is_rough: Bool = false,  // sums are rounded, and a term is only exact if that's quicker
 }
@@ -39,13 +36,10 @@ pub fn Effort.new(
 ) -> Effort {
   Effort {
     precision,
-    short_digits: max(shown_digits, short_digits),
+    line: shortness.line_for(shown_digits),
     max_exponent_digits: max(max_exponent_digits, lowest_limit),
   }
 }
-
-// It's quicker to write out a number with this many digits than to find `count` at one end of it.
-pub fn cheap_digits(count: DigitCount) -> Size { beginning.digits_per_place * (count + 100) }
 
 pub type Estimate = within(Interval) | tens(Tens) | at_least(Floor)
 
@@ -325,15 +319,7 @@ fn of_core(core: [Power], effort: Effort) -> Interval {
   proved require product_value(core) % 10 != 0
   claim result.value() == product_value(core)
 
-  var longest = effort.short_digits
-  if effort.is_rough {
-    // The bases are written out already, so as many digits as they have cost nothing more.
-    written = core.sum(factor => factor.base.bit_length()) / 3
-    longest = min(longest, cheap_digits(effort.precision) + written)
-  }
-
-  // With the extra quarter, what isn't exact stays plainly long even if thousands of digits cancel.
-  exact_digits = max(digits.more(longest, longest / 4), effort.precision)
+  exact_digits = max(effort.line_for(core).most_exact_digits(), effort.precision)
   if exact.evaluate(beginning.product_of(core), digits.enough_bits(exact_digits)) is some(n) {
     return Interval.exactly(Sparse(n))
   }
@@ -342,6 +328,15 @@ fn of_core(core: [Power], effort: Effort) -> Interval {
   found = beginning.leading(core, effort.precision)
   low = found.least().plus(Sparse(nat(1)))
   Interval(low, found.most(), proof_only(Exact { value: product_value(core) }))
+}
+
+// A rough effort lowers the line to what's cheap to write out.
+fn Effort.line_for(self, core: [Power]) -> Line {
+  if not @is_rough { return @line }
+
+  // The bases are written out already, so as many digits as they have cost nothing more.
+  written = core.sum(factor => factor.base.bit_length()) / 3
+  Line { digits: min(@line.digits, shortness.cheap_digits(@precision) + written) }
 }
 
 // Any tower that's too tall is at least ten to this power.

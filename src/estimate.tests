@@ -3,7 +3,7 @@ import ./model { Sample, full_value, parse }
 
 // Almost nothing is exact with this, so that small numbers take the same paths as enormous ones.
 fn inexact(precision: DigitCount) -> Effort {
-  Effort { precision, short_digits: 1, max_exponent_digits: 1000 }
+  Effort { precision, line: Line { digits: 1 }, max_exponent_digits: 1000 }
 }
 
 fn Estimate.has(self, n: big.Integer) -> Bool {

@@ -45,7 +45,7 @@ fn evaluate_sum(sum: Sum, max_bits: Size) -> Nat? {
   }
 
   // Terms of any length could cancel, so there's no limit to put on them. That's why `settle` only
-  // leaves a difference if it's longer than anything that will be asked for.
+  // leaves a difference if it's longer than anything that will be asked for (see shortness.stet).
   left = evaluate(sum.left, Size.largest()) else panic("a term fits in memory")
   right = evaluate(sum.right, Size.largest()) else panic("a term fits in memory")
   if_it_fits(subtract(left, right), max_bits)

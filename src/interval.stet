@@ -5,11 +5,11 @@ import big { Nat, power }
 import ./digits { is_cut }
 import ./laws
 import ./naturals { nat }
+import ./shortness { most_exact_bits }
 import ./sparse { Sparse }
 
-// An exact factor isn't rounded if it's no larger than this, which has room for any short number.
+// An exact factor is only rounded if it has more blocks than this, or more than `most_exact_bits`.
 const most_exact_blocks = 8
-const most_exact_bits = 4_000_000
 
 const rounded_blocks = 4
 

@@ -3,12 +3,12 @@ import big { Nat }
 import ./answer
 import ./digits { DigitCount }
 import ./ending
-import ./estimate
 import ./exact
 import ./expression { Expression }
 import ./formula { Formula }
 import ./naturals { is_one }
 import ./settle
+import ./shortness
 import ./sums { Finding }
 
 // A length can itself run to pages. Past this many digits, only its two ends are shown.
@@ -46,10 +46,10 @@ fn at_a_glance(formula: Formula, request: Request) -> Text? {
   claim if fails :negative(offset) { formula.first_negative() == offset }
   claim if fails { formula.has_minus() }
 
-  cheap = estimate.cheap_digits(max(request.first, request.last))
-  if cheap >= estimate.short_digits { return none }
+  cheap = shortness.cheap_digits(max(request.first, request.last))
+  if cheap >= shortness.short_digits { return none }
 
-  expression = try settle.roughly(formula, cheap)
+  expression = try settle.roughly(formula, shortness.Line { digits: cheap })
   found = try sums.find_roughly(expression, request.first, min(request.max_exponent_digits, cheap))
   lines(expression, :found(found), request)
 }

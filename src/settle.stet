@@ -8,6 +8,7 @@ import ./factors
 import ./formula { Formula }
 import ./laws
 import ./naturals { nat }
+import ./shortness { Line }
 import ./sparse { Sparse }
 
 // Most subtractions are settled by their first few digits. The last try sees past 1,000 that
@@ -23,7 +24,7 @@ type Pass {
   top_effort: Effort,
   is_quick: Bool,
   is_rough: Bool = false,  // Once a sum is long, its other terms are only bounded.
-  short_digits: DigitCount = estimate.short_digits,  // A sum with this many is always written out.
+  lowest_line: Line = Line { digits: shortness.short_digits },
   exponent_digits: DigitCount,  // An exponent with this many digits will have to be written out.
   outer: Nat = nat(1),  // What the part in hand will be raised to, unless the pass is quick.
 }
@@ -58,9 +59,9 @@ pub fn settle(
   settle_part(formula, Pass { ..full, top_effort: fine }).expression()
 }
 
-// Makes only the rough pass, and only writes out a sum that has about `short_digits` or fewer. So
-// no more digits than that may be asked of the result, or of an exponent in it.
-pub fn roughly(formula: Formula, short_digits: DigitCount) -> Expression? {
+// Makes only the rough pass, and only writes out a sum that is short by this line. So no more
+// digits than that may be asked of the result, or of an exponent in it.
+pub fn roughly(formula: Formula, line: Line) -> Expression? {
   claim if succeeds and result is some(found) { means_the_same(found, formula) }
   claim if fails :negative(offset) { formula.first_negative() == offset }
   claim if fails { formula.has_minus() }
@@ -68,13 +69,13 @@ pub fn roughly(formula: Formula, short_digits: DigitCount) -> Expression? {
   if_clear(formula, Pass {
     top_effort: Effort {
       precision: first_precision,
-      short_digits,
+      line,
       max_exponent_digits: estimate.lowest_limit,
     },
     is_quick: true,
     is_rough: true,
-    short_digits,
-    exponent_digits: short_digits,
+    lowest_line: line,
+    exponent_digits: line.digits,
   })
 }
 
@@ -186,16 +187,18 @@ fn Pass.effort_to_add(self, left: Part, right: Part) -> Effort {
 }
 
 fn Part.may_be_rounded(self, effort: Effort) -> Bool {
-  self is :long(_, size) and size.least_bits() is some(bits) and is_never_written_out(bits, effort)
+  self is :long(_, size)
+    and size.least_bits() is some(bits)
+    and effort.line.is_never_written_out(bits)
 }
 
 fn Pass.for_exponent(self) -> Pass {
-  short_digits = max(@exponent_digits, @short_digits)
+  line = Line { digits: max(@exponent_digits, @lowest_line.digits) }
   Pass {
-    top_effort: Effort { ..@top_effort, short_digits },
+    top_effort: Effort { ..@top_effort, line },
     is_quick: @is_quick,
     is_rough: @is_rough,
-    short_digits: @short_digits,
+    lowest_line: @lowest_line,
     exponent_digits: @top_effort.max_exponent_digits,
   }
 }
@@ -239,8 +242,8 @@ fn subtract(take left: Part, take right: Part, offset: Size, pass: Pass) -> Part
 
     // A rough pass leaves to the next one whatever that might write out.
     if size.least_bits() is some(bits)
-        and is_long(bits, effort)
-        and (not effort.is_rough or is_never_written_out(bits, effort)) {
+        and effort.line.is_long(bits)
+        and (not effort.is_rough or effort.line.is_never_written_out(bits)) {
       return :long(:sum(Sum(left.expression(), :minus, right.expression(), bits)), size)
     }
   }
@@ -288,21 +291,7 @@ fn short_value(size: Estimate, effort: Effort) -> Sparse? {
 
   :within(bounds) = size else return none
   if bounds.low.sign() < 0 { return none }
-  if size.least_bits() is some(bits) and is_plainly_long(bits, effort) { return none }
+  if size.least_bits() is some(bits) and effort.line.is_plainly_long(bits) { return none }
 
   bounds.known()
-}
-
-fn is_long(least_bits: Size, effort: Effort) -> Bool {
-  least_bits >= digits.enough_bits(effort.short_digits)
-}
-
-// With a tenth to spare, the number is still seen to be long once it has been rounded.
-fn is_plainly_long(least_bits: Size, effort: Effort) -> Bool {
-  is_long(least_bits * 10 / 11, effort)
-}
-
-// An exact number's bound can be a little lower than a rough one's, so this takes a hundredth more.
-fn is_never_written_out(least_bits: Size, effort: Effort) -> Bool {
-  is_long(least_bits * 9 / 10, effort)
 }

@@ -83,7 +83,12 @@ test "what's left of many terms is written out if it's short, as it is of few" {
 }
 
 test "a rough pass leaves no sum that the next one would write out" {
-  top_effort = Effort { precision: first_precision, short_digits: 10_000, max_exponent_digits: 20 }
+  top_effort = Effort {
+    precision: first_precision,
+    line: Line { digits: 10_000 },
+    max_exponent_digits: 20,
+  }
+
   quick = Pass { top_effort, is_quick: true, exponent_digits: 20 }
   huge = each("0", "10^10^12")
   for zeros in 11_090..11_250 by 5 {
@@ -98,7 +103,12 @@ type Factor = Int where 1 <= it <= 1000
 
 // With a lower line between short and long, every length around it can be tried.
 test "a difference in which nothing cancels is settled at any length" (factor: Factor) {
-  top_effort = Effort { precision: first_precision, short_digits: 300, max_exponent_digits: 20 }
+  top_effort = Effort {
+    precision: first_precision,
+    line: Line { digits: 300 },
+    max_exponent_digits: 20,
+  }
+
   pass = Pass { top_effort, is_quick: true, exponent_digits: 20 }
   for zeros in 280..400 {
     text = "(10^{zeros}+10^10+10^20+10^30+10^40+10^50+10^60+10^70+10^80)*{factor}-1"

@@ -21,14 +21,14 @@ pub type Finding = found(Beginning) | too_tall | too_close(length: Nat?)
 pub fn find(
   expression: Expression,
   count: DigitCount,
-  short_digits: DigitCount,
+  whole_digits: DigitCount,
   max_exponent_digits: DigitCount,
   has_many_terms: Bool,
 ) -> Finding {
   spec number = expression.value()
-  spec is_long = number >= power(10, short_digits)
+  spec is_long = number >= power(10, whole_digits)
   spec is_tall = is_long and expression.highest_exponent() >= power(10, max_exponent_digits)
-  proved require count <= short_digits
+  proved require count <= whole_digits
   claim match result {
     :found(found) => found.digits == start_of(decimal(number), count)
       and if found.length is some(length) {
@@ -48,17 +48,17 @@ pub fn find(
     }
 
     found =
-      beginning.find(expression, count, short_digits, max_exponent_digits) else return :too_tall
+      beginning.find(expression, count, whole_digits, max_exponent_digits) else return :too_tall
     return :found(found)
   }
 
-  if beginning.of_short(expression, count, short_digits) is some(short) { return :found(short) }
+  if beginning.of_short(expression, count, whole_digits) is some(short) { return :found(short) }
 
   tallest = height.of(expression, max_exponent_digits)
   if tallest is :too_tall { return :too_tall }
 
   var length: Nat? = none
-  usual = Effort(digits.more(count, first_spare_digits), short_digits, max_exponent_digits)
+  usual = Effort(digits.more(count, first_spare_digits), whole_digits, max_exponent_digits)
   fine = Effort { ..usual, precision: digits.more(count, last_spare_digits) }
   for effort in [Effort { ..usual, is_rough: true }, usual, fine] {
     if effort.is_rough and not has_many_terms { continue }
