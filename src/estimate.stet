@@ -28,19 +28,6 @@ pub data Effort {
   is_rough: Bool = false,  // sums are rounded, and a term is only exact if that's quicker
 }
 
-// For an answer that shows up to `shown_digits` at one end.
-pub fn Effort.new(
-  precision: DigitCount,
-  shown_digits: DigitCount,
-  max_exponent_digits: DigitCount,
-) -> Effort {
-  Effort {
-    precision,
-    line: shortness.line_for(shown_digits),
-    max_exponent_digits: max(max_exponent_digits, lowest_limit),
-  }
-}
-
 pub type Estimate = within(Interval) | tens(Tens) | at_least(Floor)
 
 // The number lead * 10^zeros + rest, which has too many zeros to count.

@@ -9,14 +9,8 @@ pub type Formula =
   | product(Formula, Formula)
   | power(base: Formula, exponent: Formula)
 
-// Fewer terms than this take little time even if each is written out.
-const many_terms = 8
-
-// Such a formula is worth a rough try first, in which few terms are written out.
-pub fn Formula.has_many_terms(self) -> Bool { @signs() + 1 >= many_terms }
-
 // Counts each `+` and `-`.
-fn Formula.signs(self) -> Int {
+pub fn Formula.signs(self) -> Int {
   match self {
     :number(_) => 0
     :sum(left, right) | :difference(left, right, _) => left.signs() + right.signs() + 1

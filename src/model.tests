@@ -2,6 +2,7 @@
 import big { Nat }
 import ./expression { Expression, Operator, Sum }
 import ./parser
+import ./plan
 import ./settle { settle }
 
 // These are rich in the factors of ten, and in numbers just beside a power of ten.
@@ -18,7 +19,10 @@ pub type Sample =
   | power(Sample, Sample)
   | modest_power(Sample, u8)
 
-pub fn parse(text: Str) -> Expression { settle(parser.parse(text), 20, 1_000_000) }
+pub fn parse(text: Str) -> Expression {
+  formula = parser.parse(text)
+  settle(formula, plan.thorough(formula, 20, 1_000_000))
+}
 
 fn number(n: u64) -> Expression { :number(Nat.from_u64(n)) }
 

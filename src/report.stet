@@ -7,8 +7,8 @@ import ./exact
 import ./expression { Expression }
 import ./formula { Formula }
 import ./naturals { is_one }
+import ./plan { Plan }
 import ./settle
-import ./shortness
 import ./sums { Finding }
 
 // A length can itself run to pages. Past this many digits, only its two ends are shown.
@@ -29,29 +29,26 @@ pub fn describe(formula: Formula, request: Request) -> Text {
   claim if fails :negative(offset) { formula.first_negative() == offset }
   claim if fails { formula.has_minus() }
 
-  (shown, limit) = (max(request.first, request.last), request.max_exponent_digits)
-  has_many_terms = formula.has_many_terms()
-  if has_many_terms and at_a_glance(formula, request) is some(text) { return text }
+  shown = max(request.first, request.last)
+  thorough = plan.thorough(formula, shown, request.max_exponent_digits)
+  if thorough.glance(request.first) is some(glance) {
+    seen = follow(glance, formula, request.first) catch :unclear(_) { none }
+    if seen is some((expression, finding)) and finding.is_full() {
+      return lines(expression, finding, request)
+    }
+  }
 
-  expression = settle.settle(formula, shown, limit)
-  finding = sums.find(expression, request.first, shown, limit, has_many_terms)
+  (expression, finding) = follow(thorough, formula, request.first)
   proof digits.length_is_set_by_powers(expression.value(), shown)
   lines(expression, finding, request)
 }
 
-// Writing out thousands of short terms can take minutes, and rough bounds on them usually do as
-// well. Only a full answer is taken from those, as writing them out might establish more.
-fn at_a_glance(formula: Formula, request: Request) -> Text? {
-  claim if succeeds and result is some(text) { answer.is_right(text, formula, request) }
-  claim if fails :negative(offset) { formula.first_negative() == offset }
-  claim if fails { formula.has_minus() }
+fn follow(plan: Plan, formula: Formula, count: DigitCount) -> (Expression, Finding) {
+  proved require count <= plan.whole_digits
 
-  cheap = shortness.cheap_digits(max(request.first, request.last))
-  if cheap >= shortness.short_digits { return none }
-
-  expression = try settle.roughly(formula, shortness.Line { digits: cheap })
-  found = try sums.find_roughly(expression, request.first, min(request.max_exponent_digits, cheap))
-  lines(expression, :found(found), request)
+  expression = settle.settle(formula, plan)
+  finding = sums.find(expression, count, plan)
+  (expression, finding)
 }
 
 fn lines(expression: Expression, finding: Finding, request: Request) -> Text {

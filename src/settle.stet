@@ -1,82 +1,40 @@
 // Turns a formula into an expression, by checking that no subtraction goes below zero. A sum or
 // difference that's short is written out as a number, and any other is shown to be long.
 import big { Nat, power }
-import ./digits { DigitCount }
 import ./estimate { Effort, Estimate }
 import ./expression { Expression, Operator, Sum }
 import ./factors
 import ./formula { Formula }
 import ./laws
 import ./naturals { nat }
-import ./shortness { Line }
+import ./plan { Pass, Plan }
 import ./sparse { Sparse }
-
-// Most subtractions are settled by their first few digits. The last try sees past 1,000 that
-// cancel.
-const first_precision = 40
-const last_precision = 1100
 
 // Each case has the byte offset of the `-` that's refused.
 pub type Refusal = negative(Size) | unclear(Size)
 
-// How hard one pass through the formula tries.
-type Pass {
-  top_effort: Effort,
-  is_quick: Bool,
-  is_rough: Bool = false,  // Once a sum is long, its other terms are only bounded.
-  lowest_line: Line = Line { digits: shortness.short_digits },
-  exponent_digits: DigitCount,  // An exponent with this many digits will have to be written out.
-  outer: Nat = nat(1),  // What the part in hand will be raised to, unless the pass is quick.
+// Where a pass has got to in the formula.
+type Place {
+  plan: read Plan,
+  pass: Pass,
+  depth: Size = 0,      // How many exponents the part in hand is inside.
+  outer: Nat = nat(1),  // What it will be raised to, if the pass follows exponents.
 }
   claim @outer.value() > 0
 
-// Any sum that's left is too long to be shown whole in `shown_digits`.
-pub fn settle(
-  formula: Formula,
-  shown_digits: DigitCount,
-  max_exponent_digits: DigitCount,
-) -> Expression {
+// Makes the plan's passes until one is clear. Any sum that's left is too long to be shown whole.
+pub fn settle(formula: Formula, plan: Plan) -> Expression {
   claim if succeeds { means_the_same(result, formula) }
   claim if fails :negative(offset) { formula.first_negative() == offset }
   claim if fails { formula.has_minus() }
 
-  // The quick pass takes any long exponent for tall, which is all that 7^7^7^7 - 1 needs. The rough
-  // one does too, and saves adding up many terms exactly.
-  effort = Effort(first_precision, shown_digits, max_exponent_digits)
-  full = Pass { top_effort: effort, is_quick: false, exponent_digits: max_exponent_digits }
-  quick = Pass {
-    ..full,
-    top_effort: Effort { ..effort, max_exponent_digits: estimate.lowest_limit },
-    is_quick: true,
+  passes = plan.route.passes
+  last = passes.size - 1
+  for pass in passes[..last] {
+    return make_pass(formula, plan, pass) catch :unclear(_) { continue }
   }
 
-  rough = Pass { ..quick, is_rough: true }
-  if formula.has_many_terms() and if_clear(formula, rough) is some(found) { return found }
-  if if_clear(formula, quick) is some(found) { return found }
-  if if_clear(formula, full) is some(found) { return found }
-
-  fine = Effort { ..effort, precision: last_precision }
-  settle_part(formula, Pass { ..full, top_effort: fine }).expression()
-}
-
-// Makes only the rough pass, and only writes out a sum that is short by this line. So no more
-// digits than that may be asked of the result, or of an exponent in it.
-pub fn roughly(formula: Formula, line: Line) -> Expression? {
-  claim if succeeds and result is some(found) { means_the_same(found, formula) }
-  claim if fails :negative(offset) { formula.first_negative() == offset }
-  claim if fails { formula.has_minus() }
-
-  if_clear(formula, Pass {
-    top_effort: Effort {
-      precision: first_precision,
-      line,
-      max_exponent_digits: estimate.lowest_limit,
-    },
-    is_quick: true,
-    is_rough: true,
-    lowest_line: line,
-    exponent_digits: line.digits,
-  })
+  make_pass(formula, plan, passes[last])
 }
 
 pub spec fn means_the_same(expression: Expression, formula: Formula) -> Bool {
@@ -86,12 +44,12 @@ pub spec fn means_the_same(expression: Expression, formula: Formula) -> Bool {
     and (formula.has_sum() or not expression.has_sum())
 }
 
-fn if_clear(formula: Formula, pass: Pass) -> Expression? {
-  claim if succeeds and result is some(found) { means_the_same(found, formula) }
+fn make_pass(formula: Formula, plan: Plan, pass: Pass) -> Expression {
+  claim if succeeds { means_the_same(result, formula) }
   claim if fails :negative(offset) { formula.first_negative() == offset }
   claim if fails { formula.has_minus() }
 
-  settle_part(formula, pass).expression() catch :unclear(_) { none }
+  settle_part(formula, Place { plan, pass }).expression()
 }
 
 // A settled part of the formula. Its estimate is kept, or a row of n terms would take n^2 of them.
@@ -151,38 +109,39 @@ fn Part.estimate(self, effort: Effort) -> Estimate {
   }
 }
 
-fn settle_part(formula: Formula, pass: Pass) -> Part {
+fn settle_part(formula: Formula, place: Place) -> Part {
   claim if succeeds { result.stands_for(formula) }
   claim if fails :negative(offset) { formula.first_negative() == offset }
   claim if fails { formula.has_minus() }
 
   match formula {
     :number(n) => :plain(:number(n))
-    :sum(left, right) => add(settle_part(left, pass), settle_part(right, pass), pass)
+    :sum(left, right) => add(settle_part(left, place), settle_part(right, place), place)
     :difference(left, right, offset) =>
-      subtract(settle_part(left, pass), settle_part(right, pass), offset, pass)
+      subtract(settle_part(left, place), settle_part(right, place), offset, place)
     :product(left, right) =>
-      multiply(settle_part(left, pass), settle_part(right, pass), pass.effort())
+      multiply(settle_part(left, place), settle_part(right, place), place.effort())
     :power(base, exponent) => {
       // The exponent says how many digits the base needs, but a refusal in the base comes first.
-      times = settle_part(exponent, pass.for_exponent()).expression() catch refusal {
-        _ = settle_part(base, pass)
+      times = settle_part(exponent, place.for_exponent()).expression() catch refusal {
+        _ = settle_part(base, place)
         fail refusal
       }
 
-      settled_base = settle_part(base, if base is :number(_) { pass } else { pass.under(times) })
-      raise(settled_base, times, pass.effort())
+      settled_base = settle_part(base, if base is :number(_) { place } else { place.under(times) })
+      raise(settled_base, times, place.effort())
     }
   }
 }
 
-fn Pass.effort(self) -> Effort { @top_effort.magnified_by(@outer) }
+fn Place.effort(self) -> Effort { @plan.effort_of_pass(@pass, @depth).magnified_by(@outer) }
 
-fn Pass.effort_to_add(self, left: Part, right: Part) -> Effort {
+fn Place.effort_to_add(self, left: Part, right: Part) -> Effort {
   effort = @effort()
   Effort {
     ..effort,
-    is_rough: @is_rough and (left.may_be_rounded(effort) or right.may_be_rounded(effort)),
+    is_rough: @pass.rounds_long_sums
+      and (left.may_be_rounded(effort) or right.may_be_rounded(effort)),
   }
 }
 
@@ -192,33 +151,24 @@ fn Part.may_be_rounded(self, effort: Effort) -> Bool {
     and effort.line.is_never_written_out(bits)
 }
 
-fn Pass.for_exponent(self) -> Pass {
-  line = Line { digits: max(@exponent_digits, @lowest_line.digits) }
-  Pass {
-    top_effort: Effort { ..@top_effort, line },
-    is_quick: @is_quick,
-    is_rough: @is_rough,
-    lowest_line: @lowest_line,
-    exponent_digits: @top_effort.max_exponent_digits,
-  }
-}
+fn Place.for_exponent(self) -> Place { Place { plan: @plan, pass: @pass, depth: @depth + 1 } }
 
-fn Pass.under(self, exponent: Expression) -> Pass {
-  if @is_quick { return self }
+fn Place.under(self, exponent: Expression) -> Place {
+  if not @pass.follows_exponents { return self }
 
-  combined = factors.combined_exponent(@outer, exponent, @top_effort.max_exponent_digits)
-  Pass {
+  combined = factors.combined_exponent(@outer, exponent, @effort().max_exponent_digits)
+  Place {
     ..self,
     outer: if combined is some(outer) and not outer.is_zero() { outer } else { nat(1) },
   }
 }
 
-fn add(take left: Part, take right: Part, pass: Pass) -> Part {
+fn add(take left: Part, take right: Part, place: Place) -> Part {
   proved require left.is_sound() and right.is_sound()
   claim result.joins(old left, old right)
     and result.value() == (old left).value() + (old right).value()
 
-  effort = pass.effort_to_add(left, right)
+  effort = place.effort_to_add(left, right)
   size = left.estimate(effort).plus(right.estimate(effort), effort)
   if short_value(size, effort) is some(n) { return :short(n) }
 
@@ -226,7 +176,7 @@ fn add(take left: Part, take right: Part, pass: Pass) -> Part {
   :long(:sum(Sum(left.expression(), :plus, right.expression(), bits)), size)
 }
 
-fn subtract(take left: Part, take right: Part, offset: Size, pass: Pass) -> Part {
+fn subtract(take left: Part, take right: Part, offset: Size, place: Place) -> Part {
   spec difference = (old left).value() - (old right).value()
   proved require left.is_sound() and right.is_sound()
   claim if succeeds {
@@ -235,7 +185,7 @@ fn subtract(take left: Part, take right: Part, offset: Size, pass: Pass) -> Part
 
   claim if fails :negative(at) { at == offset and difference < 0 }
 
-  effort = pass.effort_to_add(left, right)
+  effort = place.effort_to_add(left, right)
   (left_size, right_size) = (left.estimate(effort), right.estimate(effort))
   if left_size.minus(right_size, effort) is some(size) {
     if short_value(size, effort) is some(n) { return :short(n) }

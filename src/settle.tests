@@ -1,8 +1,20 @@
+import ./digits { DigitCount }
 import ./exact
 import ./parser
+import ./shortness { Line }
+
+fn thoroughly(formula: Formula, max_exponent_digits: DigitCount) -> Expression {
+  settle(formula, plan.thorough(formula, 20, max_exponent_digits))
+}
+
+// Makes one pass, with a lower line between short and long.
+fn if_clear(formula: Formula, pass: Pass, lowest_line: Line) -> Expression? {
+  lowered = Plan { route: :many_terms, whole_digits: 20, max_exponent_digits: 20, lowest_line }
+  make_pass(formula, lowered, pass) catch :unclear(_) { none }
+}
 
 fn outcome(text: Str, max_exponent_digits: DigitCount = 1_000_000) -> Text {
-  expression = settle(parser.parse(text), 20, max_exponent_digits) catch Refusal(refusal) {
+  expression = thoroughly(parser.parse(text), max_exponent_digits) catch Refusal(refusal) {
     return match refusal {
       :negative(offset) => "negative at {offset}"
       :unclear(offset) => "unclear at {offset}"
@@ -35,9 +47,9 @@ test "a formula keeps its value, or is refused at its first negative" (formula: 
   var negatives = List<Size>()
   value = full_value(formula, edit negatives) else return
   if negatives.first() is some(offset) {
-    expect settle(formula, 20, 1000) fails :negative(found) and found == offset
+    expect thoroughly(formula, 1000) fails :negative(found) and found == offset
   } else {
-    expect exact.evaluate(settle(formula, 20, 1000), 1_000_000) == value.magnitude
+    expect exact.evaluate(thoroughly(formula, 1000), 1_000_000) == value.magnitude
   }
 }
 
@@ -79,22 +91,16 @@ test "one can be taken from a number that's only just long" {
 
 test "what's left of many terms is written out if it's short, as it is of few" {
   many = "10^10^12+1+1+1+1+1+1+1+3^99999-10^10^12"
-  expect settle(parser.parse(many), 20, 20) == :number(nat(3).pow(99999).add(nat(7)))
+  expect thoroughly(parser.parse(many), 20) == :number(nat(3).pow(99999).add(nat(7)))
 }
 
 test "a rough pass leaves no sum that the next one would write out" {
-  top_effort = Effort {
-    precision: first_precision,
-    line: Line { digits: 10_000 },
-    max_exponent_digits: 20,
-  }
-
-  quick = Pass { top_effort, is_quick: true, exponent_digits: 20 }
+  line = Line { digits: 10_000 }
   huge = each("0", "10^10^12")
   for zeros in 11_090..11_250 by 5 {
     formula = parser.parse("{huge}+10^{zeros}+1+3^{zeros * 2095 / 1000}-{huge}")
-    exactly = if_clear(formula, quick) else panic("every term is exact")
-    rough = if_clear(formula, Pass { ..quick, is_rough: true }) else continue
+    exactly = if_clear(formula, :quick, line) else panic("every term is exact")
+    rough = if_clear(formula, :rough, line) else continue
     expect rough.holds_a_sum() == exactly.holds_a_sum()
   }
 }
@@ -103,16 +109,9 @@ type Factor = Int where 1 <= it <= 1000
 
 // With a lower line between short and long, every length around it can be tried.
 test "a difference in which nothing cancels is settled at any length" (factor: Factor) {
-  top_effort = Effort {
-    precision: first_precision,
-    line: Line { digits: 300 },
-    max_exponent_digits: 20,
-  }
-
-  pass = Pass { top_effort, is_quick: true, exponent_digits: 20 }
   for zeros in 280..400 {
     text = "(10^{zeros}+10^10+10^20+10^30+10^40+10^50+10^60+10^70+10^80)*{factor}-1"
-    expect if_clear(parser.parse(text), pass) is not none
+    expect if_clear(parser.parse(text), :quick, Line { digits: 300 }) is not none
   }
 }
 

@@ -1,9 +1,9 @@
 // The line between short numbers, whose sums are written out, and long ones, which are bounded.
 //
 // The terms of a difference can be of any size, so one that `settle` leaves must never be written
-// out later. `exact.evaluate_sum` would panic, or run out of memory. Two things rule that out: the
-// line is at least as high as any count of digits that will be asked for, and a difference is only
-// left if it `is_long`.
+// out later. `exact.evaluate_sum` would panic, or run out of memory. Two things rule that out:
+// `plan` draws the line at least as high as any count of digits that will be asked for, and a
+// difference is only left if it `is_long`.
 //
 // A number is judged by its lower bound, which drops a little when it's rounded. So there are
 // several marks above the line, each with room to spare over the one before.
@@ -26,9 +26,11 @@ pub const most_exact_bits = 4 * short_digits
 // A number with up to this many digits is treated as short.
 pub data Line { digits: DigitCount }
 
-// The usual line, or a higher one if more digits than that will be asked for.
-pub fn line_for(asked_digits: DigitCount) -> Line {
-  Line { digits: max(asked_digits, short_digits) }
+pub const usual_line = Line { digits: short_digits }
+
+// This line, or a higher one if more digits than that will be asked for.
+pub fn Line.covering(self, asked_digits: DigitCount) -> Line {
+  Line { digits: max(@digits, asked_digits) }
 }
 
 // It's quicker to write out a number with this many digits than to find `count` at one end of it.

@@ -2,33 +2,26 @@
 import big { Nat, power }
 import ./beginning { Beginning }
 import ./digits { DigitCount, is_cut, start_of }
-import ./estimate { Effort, Estimate, Tens }
+import ./estimate { Tens }
 import ./expression { Expression }
 import ./factors
 import ./height
 import ./interval { Exact, Interval }
 import ./laws
 import ./naturals { nat }
+import ./plan { Plan }
 import ./sparse { Sparse }
-
-// The last try allows for 1,000 digits that cancel, and then for 1,000 zeros or nines.
-const first_spare_digits = 20
-const last_spare_digits = 2100
 
 pub type Finding = found(Beginning) | too_tall | too_close(length: Nat?)
 
-// This is `beginning.find` for any expression.
-pub fn find(
-  expression: Expression,
-  count: DigitCount,
-  whole_digits: DigitCount,
-  max_exponent_digits: DigitCount,
-  has_many_terms: Bool,
-) -> Finding {
+pub fn Finding.is_full(self) -> Bool { self is :found(found) and found.length is not none }
+
+// Makes the plan's tries until the bounds agree, unless there's a more direct way.
+pub fn find(expression: Expression, count: DigitCount, plan: Plan) -> Finding {
   spec number = expression.value()
-  spec is_long = number >= power(10, whole_digits)
-  spec is_tall = is_long and expression.highest_exponent() >= power(10, max_exponent_digits)
-  proved require count <= whole_digits
+  spec is_long = number >= power(10, plan.whole_digits)
+  spec is_tall = is_long and expression.highest_exponent() >= power(10, plan.max_exponent_digits)
+  proved require count <= plan.whole_digits
   claim match result {
     :found(found) => found.digits == start_of(decimal(number), count)
       and if found.length is some(length) {
@@ -38,11 +31,15 @@ pub fn find(
       }
     :too_tall => is_tall
     :too_close(length) => is_long
-      and expression.has_sum()
+      and (expression.has_sum() or plan.route is :glance)
       and if length is some(known) { known.value() == decimal(number).size }
   }
 
-  if not expression.holds_a_sum() {
+  (whole_digits, max_exponent_digits) = (plan.whole_digits, plan.max_exponent_digits)
+  is_glance = plan.route is :glance
+
+  // A glance's try suits a product too, as it writes one out where that's quicker than a logarithm.
+  if not is_glance and not expression.holds_a_sum() {
     proof if factors.is_tall(expression, 1, max_exponent_digits) {
       factors.tall_exponent_is_highest(expression, 1, max_exponent_digits)
     }
@@ -54,16 +51,13 @@ pub fn find(
 
   if beginning.of_short(expression, count, whole_digits) is some(short) { return :found(short) }
 
+  // A tall tower of tens has no length to find, so a glance at it would be wasted.
   tallest = height.of(expression, max_exponent_digits)
-  if tallest is :too_tall { return :too_tall }
+  if tallest is :too_tall or (tallest is :tens and is_glance) { return :too_tall }
 
   var length: Nat? = none
-  usual = Effort(digits.more(count, first_spare_digits), whole_digits, max_exponent_digits)
-  fine = Effort { ..usual, precision: digits.more(count, last_spare_digits) }
-  for effort in [Effort { ..usual, is_rough: true }, usual, fine] {
-    if effort.is_rough and not has_many_terms { continue }
-
-    match estimate.of(expression, effort) {
+  for attempt in plan.route.tries {
+    match estimate.of(expression, plan.effort_of_try(attempt, count)) {
       :within(bounds) => {
         length = if tallest is :ordinary { agreed_length(bounds) } else { none }
         if agreed_digits(bounds, count) is some(first)
@@ -74,35 +68,12 @@ pub fn find(
       :tens(tens) => if tallest is :tens and digits_of_tens(tens, count) is some(first) {
         return :found(Beginning { digits: first.decimal(), length: none })
       }
-      :at_least(_) => if not effort.is_rough { break }
+      // More digits won't give it an upper bound, though exact terms might.
+      :at_least(_) => if not attempt.is_rough { break }
     }
   }
 
   if tallest is :ordinary { :too_close(length) } else { :too_tall }
-}
-
-// Makes only the rough try, and returns none unless that finds the length too.
-pub fn find_roughly(
-  expression: Expression,
-  count: DigitCount,
-  max_exponent_digits: DigitCount,
-) -> Beginning? {
-  spec written = decimal(expression.value())
-  claim if result is some(found) {
-    found.digits == start_of(written, count)
-      and found.length is some(length)
-      and length.value() == written.size
-  }
-
-  if beginning.of_short(expression, count, count) is some(short) { return short }
-  if height.of(expression, max_exponent_digits) is not :ordinary { return none }
-
-  usual = Effort(digits.more(count, first_spare_digits), count, max_exponent_digits)
-  :within(bounds) = estimate.of(expression, Effort { ..usual, is_rough: true }) else return none
-  Beginning {
-    digits: (try agreed_digits(bounds, count)).decimal(),
-    length: try agreed_length(bounds),
-  }
 }
 
 fn agreed_length(bounds: Interval) -> Nat? {

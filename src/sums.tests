@@ -1,8 +1,9 @@
 import ./model { parse }
 
 fn summary(text: Str, count: DigitCount = 5, max_exponent_digits: DigitCount = 100_000) -> Text {
-  finding = find(parse(text), count, count, max_exponent_digits, false)
-  expect find(parse(text), count, count, max_exponent_digits, true) == finding  // after a rough try
+  plan = Plan { route: :few_terms, whole_digits: count, max_exponent_digits }
+  finding = find(parse(text), count, plan)
+  expect find(parse(text), count, Plan { ..plan, route: :many_terms }) == finding
   match finding {
     :found(found) => "{found.digits} of {found.length?.decimal() else "too many"}"
     :too_tall => "too tall"
