@@ -2,7 +2,6 @@
 part proofs/first_digits
 
 import big { Nat, power }
-import system
 import ./bounds { Bounds }
 import ./digits { DigitCount, is_cut, start_of }
 import ./exact
@@ -10,10 +9,11 @@ import ./exponential { Fixed, exp_at_least, exp_at_most, fixed, span }
 import ./expression { Expression }
 import ./factors { Power, product_value }
 import ./fractions { Fraction, fraction }
-import ./interval
+import ./interval { Leading }
 import ./laws
 import ./logarithm
 import ./naturals { nat, subtract }
+import ./sparse { Sparse }
 
 // The first try works to this many more binary places than the digits need.
 const first_spare_places = 64
@@ -25,6 +25,11 @@ pub const digits_per_place = 64
 // `length` is none if the number ends in too many zeros to count.
 pub data Beginning { digits: Text, length: Nat? }
 
+pub spec fn Beginning.is_right_for(self, n: Int, count: Int) -> Bool {
+  @digits == start_of(decimal(n), count)
+    and if @length is some(length) { length.value() == decimal(n).size }
+}
+
 // Returns none if the tower is too tall, as it has an exponent with too many digits. A number of up
 // to `whole_digits` digits is simply written out, so it never is.
 pub fn find(
@@ -35,58 +40,45 @@ pub fn find(
 ) -> Beginning? {
   spec number = expression.value()
   proved require count <= whole_digits and not expression.has_sum()
-  claim if result is some(found) {
-    found.digits == start_of(decimal(number), count)
-      and if found.length is some(length) { length.value() == decimal(number).size }
-  }
+  claim if result is some(found) { found.is_right_for(number, count) }
 
   // Nothing is unknown unless the tower really is too tall.
   claim (factors.is_tall(expression, 1, max_exponent_digits) and number >= power(10, whole_digits))
     or (result is some(found) and found.length is not none)
 
-  if of_short(expression, count, whole_digits) is some(short) { return short }
+  if written_out(expression, count, whole_digits) is some(short) { return short }
 
   proof laws.power_grows(10, count, 10, whole_digits)
   found = try factors.factor(expression, max_exponent_digits)
-  core =
-    written_out(product_of(found.core), count, whole_digits) else from_logarithm(found.core, count)
+  core = written_out(product_of(found.core), count, whole_digits)
+    else of_leading(leading(found.core, count), count)
 
   // The number is longer than `count`, so if its core isn't, then zeros make up the rest.
   proof zeros_make_up_the_rest(product_value(found.core), factors.zeros_at_end(number), count)
-  Beginning { digits: core.digits.pad_end(count, '0'), length: found.zeros?.add(core.length) }
+  Beginning {
+    digits: core.digits.pad_end(count, '0'),
+    length: if found.zeros is some(zeros) { core.length?.add(zeros) } else { none },
+  }
 }
 
 // Returns none unless the number is short enough to write out.
-pub fn of_short(expression: Expression, count: DigitCount, whole_digits: DigitCount) -> Beginning? {
-  spec number = expression.value()
+pub fn written_out(
+  expression: Expression,
+  count: DigitCount,
+  whole_digits: DigitCount,
+) -> Beginning? {
   claim if result is some(found) {
-    found.digits == start_of(decimal(number), count)
-      and found.length is some(length)
-      and length.value() == decimal(number).size
-  } else {
-    number >= power(10, whole_digits)
-  }
-
-  short = try written_out(expression, count, whole_digits)
-  Beginning { digits: short.digits, length: short.length }
-}
-
-// The beginning of a number whose length is known.
-type Measured { digits: Text, length: Nat }
-
-spec fn Measured.is_beginning_of(self, n: Int, count: Int) -> Bool {
-  @digits == start_of(decimal(n), count) and @length.value() == decimal(n).size
-}
-
-fn written_out(expression: Expression, count: DigitCount, whole_digits: DigitCount) -> Measured? {
-  claim if result is some(found) {
-    found.is_beginning_of(expression.value(), count)
+    found.is_right_for(expression.value(), count) and found.length is not none
   } else {
     expression.value() >= power(10, whole_digits)
   }
 
   all_digits = (try exact.evaluate(expression, digits.enough_bits(whole_digits))).decimal()
-  Measured { digits: all_digits.first_bytes(count), length: nat(all_digits.size) }
+  Beginning { digits: all_digits.first_bytes(count), length: nat(all_digits.size) }
+}
+
+fn of_leading(start: Leading, count: DigitCount) -> Beginning {
+  Beginning { digits: start.first.decimal(), length: start.dropped.add(nat(count)) }
 }
 
 pub fn product_of(powers: [Power]) -> Expression {
@@ -100,23 +92,13 @@ pub fn product_of(powers: [Power]) -> Expression {
   product
 }
 
-// The first `count` digits of a core, as a number.
-pub fn leading(core: [Power], count: DigitCount) -> interval.Leading {
+// Finds the first `count` digits of a core that has more, and doesn't end in 0. So it lies strictly
+// between two beginnings, and with enough places the bounds will agree.
+pub fn leading(core: [Power], count: DigitCount) -> Leading {
   proved require product_value(core) >= power(10, count) and product_value(core) % 10 != 0
-  claim result.begins(product_value(core)) and result.dropped.value() >= 1
+  claim result.is_start_of(product_value(core), count) and result.dropped.value() >= 1
 
-  found = from_logarithm(core, count)
-  first = Nat.parse_decimal(found.digits, system.no_limit) else panic("they're digits")
-  proof start_is_a_cut(product_value(core), count)
-  interval.Leading { first, dropped: subtract(found.length, nat(count)) }
-}
-
-// The core has more than `count` digits, and doesn't end in 0. So it lies strictly between two
-// beginnings, and with enough places the bounds will agree.
-fn from_logarithm(core: [Power], count: DigitCount) -> Measured {
-  proved require product_value(core) >= power(10, count) and product_value(core) % 10 != 0
-  claim result.is_beginning_of(product_value(core), count)
-
+  proof digits.length_is_set_by_powers(product_value(core), count)
   var spare_places = first_spare_places
   loop {
     places = digits.enough_bits(count) + spare_places
@@ -124,16 +106,19 @@ fn from_logarithm(core: [Power], count: DigitCount) -> Measured {
 
     // A number like 10^999999 - 1 would need a place for each of its bits.
     affordable = digits.more(count, digits_per_place * spare_places)
-    if written_out(product_of(core), count, affordable) is some(whole) { return whole }
+    if exact.evaluate(product_of(core), digits.enough_bits(affordable)) is some(whole) {
+      return interval.first_digits(Sparse(whole), count) else panic("the core is longer than that")
+    }
+
     spare_places *= 2
   }
 }
 
 // Returns none if the bounds disagree about the length or about one of the digits.
-fn agreed_beginning(core: [Power], count: DigitCount, places: Size) -> Measured? {
+fn agreed_beginning(core: [Power], count: DigitCount, places: Size) -> Leading? {
   spec number = product_value(core)
   proved require number >= power(10, count)
-  claim if result is some(found) { found.is_beginning_of(number, count) }
+  claim if result is some(found) { found.is_start_of(number, count) }
 
   (ln_core, ln10) = logarithms(core, places)
   log10_core = ln_core.div(ln10)
@@ -151,7 +136,7 @@ fn agreed_beginning(core: [Power], count: DigitCount, places: Size) -> Measured?
     agreed_digits_are_first(number, tens, mantissa, count, first.value())
   }
 
-  Measured { digits: first.decimal(), length: whole_part.add(nat(1)) }
+  Leading { first, dropped: subtract(whole_part, nat(count - 1)) }
 }
 
 // Returns ln(core) to this many places, and ln(10) to enough places to divide it by. An exponent

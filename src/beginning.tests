@@ -20,10 +20,15 @@ test "with too few places, the bounds disagree or are right" (
   places: u8,
 ) {
   all_digits = nat(base).pow(exponent).decimal()
-  core = [Power { base: nat(base), exponent: nat(exponent) }]
+  var core: List<Power> = [Power { base: nat(base), exponent: nat(exponent) }]
+
+  // The core has to be longer than `count`, so zeros make up a power that isn't.
+  zeros = max(count + 1 - all_digits.size, 0)
+  if zeros > 0 { core.push(Power { base: nat(10), exponent: nat(zeros) }) }
+
   if agreed_beginning(core, count, 8 + Int(places)) is some(found) {
-    expect found.digits == all_digits.pad_end(count, '0').first_bytes(count)
-    expect found.length == nat(all_digits.size)
+    expect found.first.decimal() == all_digits.pad_end(count, '0').first_bytes(count)
+    expect found.dropped == nat(all_digits.size + zeros - count)
   }
 }
 
@@ -90,7 +95,7 @@ test "a short number that's all nines is quick to begin" {
   expect summary("10^300000-1", 5) == "99999 of 300000"
 }
 
-// `from_logarithm` only ends if more places bring the bounds together, which these two tests try.
+// `leading` only ends if more places bring the bounds together, which these two tests try.
 fn width(bounds: Bounds) -> Nat { subtract(bounds.high, bounds.low) }
 
 test "the bounds stay a few units apart, however long the core and however many the places" (
@@ -111,21 +116,22 @@ test "the bounds stay a few units apart, however long the core and however many 
   expect width(logarithm.exp(log10_core.minus(whole_part).mul(ln10))).bit_length() <= 15
 }
 
-type Leading = Int where 1 <= it <= 1_000_000
+type Start = Int where 1 <= it <= 1_000_000
 type Zeros = Int where 1 <= it <= 300
 
 test "the core that's closest to another beginning takes about as many places as it has bits" (
-  leading: Leading,
+  start: Start,
   zeros: Zeros,
 ) {
-  count = "{leading}".size
-  border = nat(leading).mul(nat(10).pow(zeros))
+  count = "{start}".size
+  border = nat(start).mul(nat(10).pow(zeros))
   for core in [border.add(nat(1)), subtract(border, nat(1))] {
     all_digits = core.decimal()
     if all_digits.size == count { continue }
 
     powers = [Power { base: core, exponent: nat(1) }]
-    expect agreed_beginning(powers, count, core.bit_length() + 16)
-      == Measured { digits: all_digits.first_bytes(count), length: nat(all_digits.size) }
+    expect agreed_beginning(powers, count, core.bit_length() + 16) is some(found)
+      and found.first.decimal() == all_digits.first_bytes(count)
+      and found.dropped == nat(all_digits.size - count)
   }
 }

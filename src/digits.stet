@@ -59,6 +59,14 @@ pub spec fn is_cut(first: Int, n: Int, dropped: Int) -> Bool {
   first * power(10, dropped) <= n < (first + 1) * power(10, dropped)
 }
 
+// Whether `first` is the first `count` digits of `n`, which has at least that many.
+pub spec fn is_start(first: Int, n: Int, count: Int) -> Bool {
+  first >= 0
+    and n >= 0
+    and decimal(n).size >= count
+    and decimal(first) == start_of(decimal(n), count)
+}
+
 pub proof fn dividing_drops_digits(n: Int, dropped: Int) {
   require n >= 0, 0 <= dropped < decimal(n).size
   claim decimal(n / power(10, dropped)) == decimal(n)[..decimal(n).size - dropped]
@@ -74,4 +82,15 @@ pub proof fn cut_is_a_start(first: Int, n: Int, dropped: Int) {
 
   length_is_set_by_powers(n, dropped)
   dividing_drops_digits(n, dropped)
+}
+
+pub proof fn cut_leaves_count(first: Int, n: Int, dropped: Int, count: Int) {
+  require first >= 0, dropped >= 0, count >= 1, is_cut(first, n, dropped)
+  require power(10, dropped + count - 1) <= n < power(10, dropped + count)
+  claim first >= 1 and decimal(first).size == count
+
+  laws.power_grows(10, dropped, 10, dropped + count - 1)
+  cut_is_a_start(first, n, dropped)
+  length_is_set_by_powers(n, dropped + count)
+  length_is_set_by_powers(n, dropped + count - 1)
 }

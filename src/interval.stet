@@ -2,7 +2,7 @@
 // and long factors are rounded first. That's always outward, so too few digits can leave a question
 // open, but can't give a wrong answer.
 import big { Nat, power }
-import ./digits { is_cut }
+import ./digits { DigitCount, is_cut, is_start }
 import ./laws
 import ./naturals { nat }
 import ./shortness { most_exact_bits }
@@ -136,6 +136,28 @@ fn Interval.shortened(self, precision: Size) -> Interval {
 pub data Leading { first: Nat, dropped: Nat }
 
 pub spec fn Leading.begins(self, n: Int) -> Bool { is_cut(@first.value(), n, @dropped.value()) }
+
+pub spec fn Leading.is_start_of(self, n: Int, count: Int) -> Bool {
+  @begins(n) and is_start(@first.value(), n, count) and decimal(n).size == count + @dropped.value()
+}
+
+// Keeps just `count` digits, which takes longer than `leading`. Returns none if `n` has fewer.
+pub fn first_digits(n: Sparse, count: DigitCount) -> Leading? {
+  proved require n.value() > 0
+  claim if result is some(start) {
+    start.is_start_of(n.value(), count) and start.first.value() >= 1
+  } else {
+    decimal(n.value()).size < count
+  }
+
+  length = n.length()
+  proof digits.length_is_set_by_powers(n.value(), length.value())
+  dropped = try length.checked_sub(nat(count))
+  first = n.without_last(dropped)
+  proof digits.cut_leaves_count(first.value(), n.value(), dropped.value(), count)
+  proof digits.cut_is_a_start(first.value(), n.value(), dropped.value())
+  Leading { first, dropped }
+}
 
 // Keeps at least `precision` digits.
 pub fn leading(n: Sparse, precision: Size) -> Leading {

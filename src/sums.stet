@@ -1,12 +1,12 @@
 // Finds the length and first digits of an expression that has long sums, from bounds on its size.
 import big { Nat, power }
 import ./beginning { Beginning }
-import ./digits { DigitCount, is_cut, start_of }
+import ./digits { DigitCount, is_cut, is_start }
 import ./estimate { Tens }
 import ./expression { Expression }
 import ./factors
 import ./height
-import ./interval { Exact, Interval }
+import ./interval { Exact, Interval, Leading, first_digits }
 import ./laws
 import ./naturals { nat }
 import ./plan { Plan }
@@ -23,12 +23,7 @@ pub fn find(expression: Expression, count: DigitCount, plan: Plan) -> Finding {
   spec is_tall = is_long and expression.highest_exponent() >= power(10, plan.max_exponent_digits)
   proved require count <= plan.whole_digits
   claim match result {
-    :found(found) => found.digits == start_of(decimal(number), count)
-      and if found.length is some(length) {
-        length.value() == decimal(number).size
-      } else {
-        is_tall
-      }
+    :found(found) => found.is_right_for(number, count) and (found.length is not none or is_tall)
     :too_tall => is_tall
     :too_close(length) => is_long
       and (expression.has_sum() or plan.route is :glance)
@@ -49,7 +44,7 @@ pub fn find(expression: Expression, count: DigitCount, plan: Plan) -> Finding {
     return :found(found)
   }
 
-  if beginning.of_short(expression, count, whole_digits) is some(short) { return :found(short) }
+  if beginning.written_out(expression, count, whole_digits) is some(short) { return :found(short) }
 
   // A tall tower of tens has no length to find, so a glance at it would be wasted.
   tallest = height.of(expression, max_exponent_digits)
@@ -93,21 +88,12 @@ fn agreed_digits(bounds: Interval, count: DigitCount) -> Nat? {
 
   if bounds.low.sign() <= 0 { return none }
 
-  dropped = try bounds.low.length().checked_sub(nat(count))
-  first = bounds.low.without_last(dropped)
-  proof cut_leaves_count(first.value(), bounds.low.value(), dropped.value(), count)
+  Leading { first, dropped } = try first_digits(bounds.low, count)
   proof if is_cut(first.value(), bounds.value(), dropped.value()) {
     digits.cut_is_a_start(first.value(), bounds.value(), dropped.value())
   }
 
   if bounds.high.is_below(Sparse(first.add(nat(1)), dropped)) { first } else { none }
-}
-
-spec fn is_start(first: Int, n: Int, count: Int) -> Bool {
-  first >= 0
-    and n >= 0
-    and decimal(n).size >= count
-    and decimal(first) == start_of(decimal(n), count)
 }
 
 // The rest lies far below the first `count` zeros, so all that it can do to them is borrow one.
@@ -143,15 +129,4 @@ fn borrowed(rest: Sparse) -> Sparse {
   claim result.value() == min(rest.value().sign(), 0)
 
   if rest.sign() < 0 { Sparse(nat(1)).negated() } else { :zero }
-}
-
-proof fn cut_leaves_count(first: Int, n: Int, dropped: Int, count: Int) {
-  require first >= 0, dropped >= 0, count >= 1, is_cut(first, n, dropped)
-  require power(10, dropped + count - 1) <= n < power(10, dropped + count)
-  claim first >= 1 and decimal(first).size == count
-
-  laws.power_grows(10, dropped, 10, dropped + count - 1)
-  digits.cut_is_a_start(first, n, dropped)
-  digits.length_is_set_by_powers(n, dropped + count)
-  digits.length_is_set_by_powers(n, dropped + count - 1)
 }

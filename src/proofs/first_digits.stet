@@ -164,6 +164,7 @@ proof fn agreed_digits_are_first(n: Int, tens: Int, mantissa: Bounds, count: Int
   require first * one <= low * scale, high * scale < (first + 1) * one
 
   claim decimal(first) == start_of(decimal(n), count) and decimal(n).size == tens + 1
+  claim is_cut(first, n, tens + 1 - count)
 
   if tens < count { laws.power_grows(10, tens + 1, 10, count) }
   dropped = tens + 1 - count
@@ -176,17 +177,6 @@ proof fn agreed_digits_are_first(n: Int, tens: Int, mantissa: Bounds, count: Int
 
   digits.length_is_set_by_powers(n, tens)
   digits.length_is_set_by_powers(n, tens + 1)
-  digits.dividing_drops_digits(n, dropped)
-}
-
-proof fn start_is_a_cut(n: Int, count: Int) {
-  dropped = decimal(n).size - count
-
-  require count >= 1, n >= power(10, count)
-
-  claim dropped >= 1 and is_cut(value_of_digits(start_of(decimal(n), count), 10), n, dropped)
-
-  digits.length_is_set_by_powers(n, count)
   digits.dividing_drops_digits(n, dropped)
 }
 
