@@ -90,7 +90,7 @@ tall, or the difference refused. A tower with a long sum inside can also lose it
 - **A sum** is bounded by numbers that are kept as a few blocks of digits, with any distance between
   them, so a borrow of a trillion digits costs nothing (src/sparse.stet, src/estimate.stet). Those
   bounds first settle each subtraction (src/settle.stet), and then give the length and first digits
-  (src/sums.stet). Each of those makes a few tries, and then gives up.
+  (src/search.stet). Each of those makes a few tries, and then gives up.
 - **A sum of many terms** is first tried with rough bounds, which write out no term of more than some
   10,000 digits. If those don't give the whole answer, it starts again (src/report.stet).
 

@@ -1,4 +1,4 @@
-import ./model { Sample, full_value, parse }
+import ./model { Sample, full_value, settled }
 import ./naturals { subtract }
 
 type FewDigits = Int where 1 <= it <= 80
@@ -33,7 +33,7 @@ test "with too few places, the bounds disagree or are right" (
 }
 
 fn summary(text: Str, count: DigitCount = 20) -> Text {
-  found = find(parse(text), count, count, 100_000) else return "too tall"
+  found = find(settled(text), count, count, 100_000) else return "too tall"
   "{found.digits} of {found.length?.decimal() else "too many"}"
 }
 

@@ -47,7 +47,7 @@ pub type Floor { low: Sparse, exact: ProofOnly<Exact> }
 
 pub spec fn Estimate.value(self) -> Int {
   match self {
-    :within(bounds) => bounds.value()
+    :within(interval) => interval.value()
     :tens(tens) => tens.value()
     :at_least(floor) => floor.exact.value
   }
@@ -74,7 +74,7 @@ pub fn Estimate.low(self) -> Sparse {
   }
 
   match self {
-    :within(bounds) => bounds.low
+    :within(interval) => interval.low
     :tens(tens) => Sparse(nat(1), tens.least_zeros).plus(tens.rest.low)
     :at_least(floor) => floor.low
   }
@@ -97,14 +97,14 @@ pub fn Estimate.least_bits(self) -> Size? {
 pub fn Estimate.is_surely_below(self, n: Sparse) -> Bool {
   claim if result { @value() < n.value() }
 
-  self is :within(bounds) and bounds.high.is_below(n)
+  self is :within(interval) and interval.high.is_below(n)
 }
 
 pub fn Estimate.plus(self, other: Estimate, effort: Effort) -> Estimate {
   claim result.value() == @value() + other.value()
 
-  if other is :within(bounds) { return @moved_by(bounds, effort) }
-  if self is :within(bounds) { return other.moved_by(bounds, effort) }
+  if other is :within(interval) { return @moved_by(interval, effort) }
+  if self is :within(interval) { return other.moved_by(interval, effort) }
 
   at_least(@low().plus(other.low()), proof_only(Exact { value: @value() + other.value() }))
 }
@@ -113,15 +113,15 @@ pub fn Estimate.plus(self, other: Estimate, effort: Effort) -> Estimate {
 pub fn Estimate.minus(self, other: Estimate, effort: Effort) -> Estimate? {
   claim if result is some(difference) { difference.value() == @value() - other.value() }
 
-  :within(bounds) = other else return none
-  @moved_by(bounds.negated(), effort)
+  :within(interval) = other else return none
+  @moved_by(interval.negated(), effort)
 }
 
 fn Estimate.moved_by(self, step: Interval, effort: Effort) -> Estimate {
   claim result.value() == @value() + step.value()
 
   match self {
-    :within(bounds) => :within(effort.add(bounds, step))
+    :within(interval) => :within(effort.add(interval, step))
     :tens(tens) => :tens(Tens { ..tens, rest: effort.add(tens.rest, step) })
     :at_least(floor) => at_least(
       effort.add(Interval.exactly(floor.low), step).low,
@@ -147,7 +147,7 @@ pub fn Estimate.times(self, other: Estimate, precision: DigitCount) -> Estimate 
   }
 
   if other is :within(factor) {
-    if self is :within(bounds) { return :within(bounds.times(factor, precision)) }
+    if self is :within(interval) { return :within(interval.times(factor, precision)) }
     if self is :tens(tens) and tens.rest.is_surely_zero() and factor.low.sign() > 0 {
       return :tens(Tens { ..tens, lead: tens.lead.times(factor, precision) })
     }
@@ -207,12 +207,12 @@ fn raise(base: Interval, exponent: Nat, effort: Effort) -> Interval {
 fn of_power(first: Nat, zeros: Nat, exponent: Nat, effort: Effort) -> Interval {
   claim result.value() == power(first.value() * power(10, zeros.value()), exponent.value())
 
-  :within(bounds) = of_product(:power(:number(first), :number(exponent)), effort)
+  :within(interval) = of_product(:power(:number(first), :number(exponent)), effort)
     else panic("the exponent is within the limit")
 
   proof laws.bases_multiply(first.value(), power(10, zeros.value()), exponent.value())
   proof laws.exponents_multiply(10, zeros.value(), exponent.value())
-  bounds.shifted(zeros.mul(exponent))
+  interval.shifted(zeros.mul(exponent))
 }
 
 // An exponent magnifies the error in its base, which so needs another digit for each of its own.

@@ -1,5 +1,5 @@
 import ./expression { Operator }
-import ./model { Sample, full_value, parse }
+import ./model { Sample, full_value, settled }
 
 // Almost nothing is exact with this, so that small numbers take the same paths as enormous ones.
 fn inexact(precision: DigitCount) -> Effort {
@@ -7,9 +7,9 @@ fn inexact(precision: DigitCount) -> Effort {
 }
 
 fn Estimate.has(self, n: big.Integer) -> Bool {
-  :within(bounds) = self else return false
+  :within(interval) = self else return false
   number = if n.negative { Sparse(n.magnitude).negated() } else { Sparse(n.magnitude) }
-  not number.is_below(bounds.low) and not bounds.high.is_below(number)
+  not number.is_below(interval.low) and not interval.high.is_below(number)
 }
 
 type FewDigits = Int where 1 <= it <= 40
@@ -28,7 +28,7 @@ test "the full numbers lie between the bounds" (
   expect left.has(x) and left.plus(right, effort).has(x.add(y))
   expect left.minus(right, effort) is some(difference) and difference.has(x.sub(y))
   expect left.times(right, precision).has(x.mul(y))
-  expect left.raised(parse("3"), inexact(precision)).has(x.pow(3))
+  expect left.raised(settled("3"), inexact(precision)).has(x.pow(3))
 }
 
 test "a sum is estimated as a factor and as a base" (
@@ -39,12 +39,12 @@ test "a sum is estimated as a factor and as a base" (
   precision: FewDigits,
 ) {
   sum = model.sum_of(a, operator, b) else return
-  expression: Expression = :product(:power(:product(factor.expression(), sum), parse("3")), sum)
+  expression: Expression = :product(:power(:product(factor.expression(), sum), settled("3")), sum)
   value = full_value(expression) else return
   expect of(expression, inexact(precision)).has(value.to_integer())
 }
 
-fn estimated(text: Str) -> Estimate { of_product(parse(text), inexact(30)) }
+fn estimated(text: Str) -> Estimate { of_product(settled(text), inexact(30)) }
 
 fn first_of(bound: Sparse) -> Text {
   "{interval.leading(bound, 20).first.decimal().first_bytes(20)} of {bound.length()}"
@@ -53,8 +53,8 @@ fn first_of(bound: Sparse) -> Text {
 test "a long exponent gives the same digits as it would in a plain power" {
   effort = inexact(30)
   for exponent in ["10^18", "10^40"] {
-    base = of_product(parse("7^10^12"), effort.magnified_by(nat(10).pow(40)))
-    :within(raised) = base.raised(parse(exponent), effort) else panic("it isn't tall")
+    base = of_product(settled("7^10^12"), effort.magnified_by(nat(10).pow(40)))
+    :within(raised) = base.raised(settled(exponent), effort) else panic("it isn't tall")
     plain = first_of(estimated("(7^10^12)^{exponent}").low())
     expect first_of(raised.low) == plain and first_of(raised.high) == plain
   }
@@ -72,6 +72,6 @@ test "a tall tower outweighs one that isn't, and can't be taken from anything" {
 test "a zero or a one brings a tall estimate down" {
   tall = estimated("9^9^9^9")
   expect tall.times(estimated("0"), 30).has(big.Integer.from_int(0))
-  expect tall.raised(parse("0"), inexact(30)).has(big.Integer.from_int(1))
-  expect estimated("1").raised(parse("9^9^9^9"), inexact(30)).has(big.Integer.from_int(1))
+  expect tall.raised(settled("0"), inexact(30)).has(big.Integer.from_int(1))
+  expect estimated("1").raised(settled("9^9^9^9"), inexact(30)).has(big.Integer.from_int(1))
 }

@@ -1,5 +1,5 @@
 import ./expression { Operator }
-import ./model { Sample, full_value, parse }
+import ./model { Sample, full_value, settled }
 
 test "a value is found exactly when it fits" (sample: Sample, spare_bits: u8) {
   expression = sample.expression()
@@ -24,12 +24,12 @@ test "terms that cancel aren't written out, whatever is made of what's left" (
   zeros: Zeros,
   steps: [(Sample, Step); 3],
 ) {
-  left_over = parse("10^{zeros}")
-  huge = parse("10^10^100")
+  left_over = settled("10^{zeros}")
+  huge = settled("10^10^100")
   with_huge: Expression = :sum(Sum(huge, :plus, left_over, 0))
   var expression: Expression = :sum(Sum(with_huge, :minus, huge, 3 * zeros))
   for (sample, step) in steps {
-    other: Expression = :sum(Sum(sample.expression(), :plus, parse("1"), 0))
+    other: Expression = :sum(Sum(sample.expression(), :plus, settled("1"), 0))
     expression = match step {
       :add => :sum(Sum(expression, :plus, other, 0))
       :add_to => :sum(Sum(other, :plus, expression, 0))
@@ -42,8 +42,8 @@ test "terms that cancel aren't written out, whatever is made of what's left" (
 }
 
 test "a tower is given up on" {
-  expect evaluate(parse("9^9^9^9"), 1000) is none
-  expect evaluate(parse("2^2^64"), 1000) is none
+  expect evaluate(settled("9^9^9^9"), 1000) is none
+  expect evaluate(settled("2^2^64"), 1000) is none
 }
 
 type Base = Int where 2 <= it <= 1000
@@ -56,18 +56,18 @@ test "nothing is written out on either side of an exponent that's too large for 
 ) {
   long = "({base}^{exponent})"
   max_bits = 1_000_000_000_000
-  expect evaluate(parse("{base}^{long}"), max_bits) is none
-  expect evaluate(parse("{long}^{long}"), max_bits) is none
-  expect evaluate(parse("1^{long}"), max_bits) == nat(1)
-  expect evaluate(parse("0^{long}"), max_bits) == nat(0)
+  expect evaluate(settled("{base}^{long}"), max_bits) is none
+  expect evaluate(settled("{long}^{long}"), max_bits) is none
+  expect evaluate(settled("1^{long}"), max_bits) == nat(1)
+  expect evaluate(settled("0^{long}"), max_bits) == nat(0)
 }
 
 test "a zero or a one brings any tower down" {
-  expect evaluate(parse("0 * 9^9^9^9"), 8) == nat(0)
-  expect evaluate(parse("9^9^9^9 * 0"), 8) == nat(0)
-  expect evaluate(parse("0^9^9^9^9"), 8) == nat(0)
-  expect evaluate(parse("1^9^9^9^9"), 8) == nat(1)
-  expect evaluate(parse("(9^9^9^9)^0"), 8) == nat(1)
-  expect evaluate(parse("7^1^9^9^9^9"), 8) == nat(7)
-  expect evaluate(parse("0^0"), 8) == nat(1)
+  expect evaluate(settled("0 * 9^9^9^9"), 8) == nat(0)
+  expect evaluate(settled("9^9^9^9 * 0"), 8) == nat(0)
+  expect evaluate(settled("0^9^9^9^9"), 8) == nat(0)
+  expect evaluate(settled("1^9^9^9^9"), 8) == nat(1)
+  expect evaluate(settled("(9^9^9^9)^0"), 8) == nat(1)
+  expect evaluate(settled("7^1^9^9^9^9"), 8) == nat(7)
+  expect evaluate(settled("0^0"), 8) == nat(1)
 }

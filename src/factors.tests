@@ -1,4 +1,4 @@
-import ./model { Sample, full_value, parse }
+import ./model { Sample, full_value, settled }
 import ./naturals { remainder, to_int }
 
 fn value_of(core: [Power]) -> Nat {
@@ -19,7 +19,7 @@ test "the factors make up the number, and the core has no zero at its end" (samp
 }
 
 test "twos and fives pair up across factors" {
-  expect factor(parse("4^10^12 * 3 * 25^10^12"), 20)
+  expect factor(settled("4^10^12 * 3 * 25^10^12"), 20)
     == Factors { core: [Power { base: nat(3), exponent: nat(1) }], zeros: nat(2_000_000_000_000) }
 }
 
@@ -36,21 +36,21 @@ test "the core has one power for each exponent, however many bases share it" (
   }
 
   for product in [text, "({text})^10^12"] {
-    factors = factor(parse(product), 20) else panic("no exponent is that long")
+    factors = factor(settled(product), 20) else panic("no exponent is that long")
     expect factors.core.size <= exponents.size + 1
   }
 }
 
 test "a base that's repeated under other exponents is still one power" {
-  expect factor(parse("7 * 7^2 * 7^3 * 7^4"), 20)
+  expect factor(settled("7 * 7^2 * 7^3 * 7^4"), 20)
     == Factors { core: [Power { base: nat(7), exponent: nat(10) }], zeros: nat(0) }
 }
 
 test "an exponent may have just as many digits as the limit" {
-  expect factor(parse("7^99999"), 5) is not none
-  expect factor(parse("7^100000"), 5) is none
-  expect factor(parse("(7^999)^100"), 5) is not none
-  expect factor(parse("(7^1000)^100"), 5) is none
+  expect factor(settled("7^99999"), 5) is not none
+  expect factor(settled("7^100000"), 5) is none
+  expect factor(settled("(7^999)^100"), 5) is not none
+  expect factor(settled("(7^1000)^100"), 5) is none
 }
 
 test "whatever counts as tall, the core is the number without its zeros" (sample: Sample) {

@@ -19,7 +19,7 @@ pub type Sample =
   | power(Sample, Sample)
   | modest_power(Sample, u8)
 
-pub fn parse(text: Str) -> Expression {
+pub fn settled(text: Str) -> Expression {
   formula = parser.parse(text)
   settle(formula, plan.thorough(formula, 20, 1_000_000))
 }

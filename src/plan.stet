@@ -1,6 +1,6 @@
 // Which tries are made at a formula, in what order, and why.
 //
-// `settle` makes *passes* through the formula until every subtraction is clear. Then `sums` makes
+// `settle` makes *passes* through the formula until every subtraction is clear. Then `search` makes
 // *tries* at its beginning until the bounds agree. Each goes from cheap to costly, and stops at the
 // first that's enough. All of them are sound, so too little effort only leaves a question open.
 // `report` follows the glance's plan if there is one, and then the thorough one if it has to.

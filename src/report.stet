@@ -9,7 +9,7 @@ import ./formula { Formula }
 import ./naturals { is_one }
 import ./plan { Plan }
 import ./settle
-import ./sums { Finding }
+import ./search { Finding }
 
 // A length can itself run to pages. Past this many digits, only its two ends are shown.
 const longest_length = 50
@@ -47,7 +47,7 @@ fn follow(plan: Plan, formula: Formula, count: DigitCount) -> (Expression, Findi
   proved require count <= plan.whole_digits
 
   expression = settle.settle(formula, plan)
-  finding = sums.find(expression, count, plan)
+  finding = search.find(expression, count, plan)
   (expression, finding)
 }
 

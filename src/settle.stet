@@ -239,9 +239,9 @@ fn raise(take base: Part, take exponent: Expression, effort: Effort) -> Part {
 fn short_value(size: Estimate, effort: Effort) -> Sparse? {
   claim if result is some(n) { n.value() == size.value() >= 0 }
 
-  :within(bounds) = size else return none
-  if bounds.low.sign() < 0 { return none }
+  :within(interval) = size else return none
+  if interval.low.sign() < 0 { return none }
   if size.least_bits() is some(bits) and effort.line.is_plainly_long(bits) { return none }
 
-  bounds.known()
+  interval.known()
 }

@@ -195,6 +195,7 @@ proof fn entry_is_multiplied(
   }
 }
 
+// What a group is raised to.
 spec data Height { value: Int }
 
 // The product of the first `count` groups.

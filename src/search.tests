@@ -1,9 +1,9 @@
-import ./model { parse }
+import ./model { settled }
 
 fn summary(text: Str, count: DigitCount = 5, max_exponent_digits: DigitCount = 100_000) -> Text {
   plan = Plan { route: :few_terms, whole_digits: count, max_exponent_digits }
-  finding = find(parse(text), count, plan)
-  expect find(parse(text), count, Plan { ..plan, route: :many_terms }) == finding
+  finding = find(settled(text), count, plan)
+  expect find(settled(text), count, Plan { ..plan, route: :many_terms }) == finding
   match finding {
     :found(found) => "{found.digits} of {found.length?.decimal() else "too many"}"
     :too_tall => "too tall"
@@ -34,7 +34,7 @@ test "multiples of powers of ten are exact, whatever carries or borrows" (
   }
 
   if total.negative {
-    expect parse(added + taken) fails :negative(_)
+    expect settled(added + taken) fails :negative(_)
     return
   }
 

@@ -1,11 +1,12 @@
-// Finds the length and first digits of an expression that has long sums, from bounds on its size.
+// Searches for the length and first digits of any expression. One that's shown whole, or has no
+// sums, is handed to `beginning`. For the rest, they come from bounds on its size.
 import big { Nat, power }
 import ./beginning { Beginning }
 import ./digits { DigitCount, is_cut, is_start }
 import ./estimate { Tens }
 import ./expression { Expression }
 import ./factors
-import ./height
+import ./tallness
 import ./interval { Exact, Interval, Leading, first_digits }
 import ./laws
 import ./naturals { nat }
@@ -47,15 +48,15 @@ pub fn find(expression: Expression, count: DigitCount, plan: Plan) -> Finding {
   if beginning.written_out(expression, count, whole_digits) is some(short) { return :found(short) }
 
   // A tall tower of tens has no length to find, so a glance at it would be wasted.
-  tallest = height.of(expression, max_exponent_digits)
+  tallest = tallness.of(expression, max_exponent_digits)
   if tallest is :too_tall or (tallest is :tens and is_glance) { return :too_tall }
 
   var length: Nat? = none
   for attempt in plan.route.tries {
     match estimate.of(expression, plan.effort_of_try(attempt, count)) {
-      :within(bounds) => {
-        length = if tallest is :ordinary { agreed_length(bounds) } else { none }
-        if agreed_digits(bounds, count) is some(first)
+      :within(interval) => {
+        length = if tallest is :ordinary { agreed_length(interval) } else { none }
+        if agreed_digits(interval, count) is some(first)
             and (length is not none or tallest is :tens) {
           return :found(Beginning { digits: first.decimal(), length })
         }
@@ -71,29 +72,29 @@ pub fn find(expression: Expression, count: DigitCount, plan: Plan) -> Finding {
   if tallest is :ordinary { :too_close(length) } else { :too_tall }
 }
 
-fn agreed_length(bounds: Interval) -> Nat? {
-  claim if result is some(length) { length.value() == decimal(bounds.value()).size }
+fn agreed_length(interval: Interval) -> Nat? {
+  claim if result is some(length) { length.value() == decimal(interval.value()).size }
 
-  if bounds.low.sign() <= 0 { return none }
+  if interval.low.sign() <= 0 { return none }
 
-  length = bounds.low.length()
-  proof digits.length_is_set_by_powers(bounds.value(), length.value())
-  proof digits.length_is_set_by_powers(bounds.value(), length.value() - 1)
-  if bounds.high.is_below(Sparse(nat(1), length)) { length } else { none }
+  length = interval.low.length()
+  proof digits.length_is_set_by_powers(interval.value(), length.value())
+  proof digits.length_is_set_by_powers(interval.value(), length.value() - 1)
+  if interval.high.is_below(Sparse(nat(1), length)) { length } else { none }
 }
 
 // Returns the first `count` digits if both bounds have the same ones, in the same places.
-fn agreed_digits(bounds: Interval, count: DigitCount) -> Nat? {
-  claim if result is some(first) { is_start(first.value(), bounds.value(), count) }
+fn agreed_digits(interval: Interval, count: DigitCount) -> Nat? {
+  claim if result is some(first) { is_start(first.value(), interval.value(), count) }
 
-  if bounds.low.sign() <= 0 { return none }
+  if interval.low.sign() <= 0 { return none }
 
-  Leading { first, dropped } = try first_digits(bounds.low, count)
-  proof if is_cut(first.value(), bounds.value(), dropped.value()) {
-    digits.cut_is_a_start(first.value(), bounds.value(), dropped.value())
+  Leading { first, dropped } = try first_digits(interval.low, count)
+  proof if is_cut(first.value(), interval.value(), dropped.value()) {
+    digits.cut_is_a_start(first.value(), interval.value(), dropped.value())
   }
 
-  if bounds.high.is_below(Sparse(first.add(nat(1)), dropped)) { first } else { none }
+  if interval.high.is_below(Sparse(first.add(nat(1)), dropped)) { first } else { none }
 }
 
 // The rest lies far below the first `count` zeros, so all that it can do to them is borrow one.

@@ -1,4 +1,4 @@
-// Finds what's raised to a tall exponent in an expression that has sums.
+// Finds what's raised to a tall exponent in an expression that may have sums.
 import big { Nat, power }
 import ./digits { DigitCount }
 import ./exact
@@ -7,19 +7,19 @@ import ./factors
 import ./laws
 import ./naturals { nat }
 
-pub type Height =
+pub type Tallness =
   | ordinary
   | tens  // All that's under a tall exponent makes a power of ten, in each term.
   | too_tall
 
-pub fn of(expression: Expression, max_exponent_digits: DigitCount) -> Height {
+pub fn of(expression: Expression, max_exponent_digits: DigitCount) -> Tallness {
   claim result is :ordinary or expression.highest_exponent() >= power(10, max_exponent_digits)
 
   of_base(expression, nat(1), max_exponent_digits)
 }
 
-// The height of expression^outer.
-fn of_base(expression: Expression, outer: Nat, limit: DigitCount) -> Height {
+// How tall expression^outer is.
+fn of_base(expression: Expression, outer: Nat, limit: DigitCount) -> Tallness {
   proved require 0 < outer.value() < power(10, limit)
   claim result is :ordinary or outer.value() * expression.highest_exponent() >= power(10, limit)
 
@@ -35,7 +35,7 @@ fn of_base(expression: Expression, outer: Nat, limit: DigitCount) -> Height {
   taller(if found.zeros is none { :tens } else { :ordinary }, of_sums_in(expression, outer, limit))
 }
 
-fn of_sums_in(expression: Expression, outer: Nat, limit: DigitCount) -> Height {
+fn of_sums_in(expression: Expression, outer: Nat, limit: DigitCount) -> Tallness {
   proved require 0 < outer.value() < power(10, limit)
   claim result is :ordinary or outer.value() * expression.highest_exponent() >= power(10, limit)
 
@@ -54,6 +54,6 @@ fn of_sums_in(expression: Expression, outer: Nat, limit: DigitCount) -> Height {
   }
 }
 
-fn taller(a: Height, b: Height) -> Height {
+fn taller(a: Tallness, b: Tallness) -> Tallness {
   if a is :ordinary or b is :too_tall { b } else { a }
 }
