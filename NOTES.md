@@ -26,7 +26,7 @@
   can't be told is the one that's named. A base comes before its exponent.
 - A count of digits in an option is from 1 to a trillion.
 
-### Short numbers
+### Small and short numbers
 - 0^0 is 1.
 - A number that's no longer than the digits asked for is shown whole, with no dots.
 - Such a number is answered even if one of its exponents is over the limit. That goes by the larger
@@ -38,11 +38,10 @@
 - The limit on an exponent applies to the product of nested ones, as in `(7^a)^b`. It reaches
   through a sum too, as in `(7^a+1)^b`, unless that sum is short.
 - A tower of any height is answered in full if a 0 or a 1 brings it down, as in `1^9^9^9^9`.
-- If all that's raised to a too-long exponent makes a power of ten, as in `3 * 10^10^10^10`, the
-  first digits are given, and only the length is unknown. Twos and fives pair up under such an
-  exponent only if it's written the same way for both, as in `2^9^9^9 * 5^9^9^9`.
-- A sum keeps those first digits if it has just one such term, the others are within README.md's
-  bound, and it isn't itself a factor or a base. So `10^10^10^10 + 10^10^10^10` and
-  `2 * (10^10^10^10 - 1)` are simply too tall.
+- Twos and fives pair up into tens under a too-long exponent only if it's written the same way for
+  both, as in `2^9^9^9 * 5^9^9^9`.
+- A sum keeps the first digits of a tower whose length is unknown if it has just one such term, the
+  others are within README.md's bound, and it isn't itself a factor or a base. So
+  `10^10^10^10 + 10^10^10^10` and `2 * (10^10^10^10 - 1)` are simply too tall.
 - Under a limit of N digits, from 20 to a million, that bound is `10^10^(N-1)`.
 - A too-tall length is never given in part.

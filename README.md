@@ -1,58 +1,101 @@
 # ends
 
-Gives the first digits, last digits and length of numbers that are too large to write out.
+`ends` is a command that gives the length, first digits and last digits of a number that's too large
+to write out, such as seven to the trillionth power. It never rounds or guesses a digit, and it says
+so when there's something that it can't establish.
 
-    $ ends '7^10^12'
+## Using it
+Build it from this folder, and give it an expression. The quotes keep the shell away from it.
+
+    $ stet build -o tmp/ends
+
+    $ tmp/ends '7^10^12'
     length: 845,098,040,015 digits
     first:  18064698276674137949...
     last:   ...51280600000000000001
 
-    $ ends '2^2^2^2^2^2' --first 5 --last 30
+    $ tmp/ends '2^2^2^2^2^2' --first 5 --last 30
     length: 60312260626302953715...95149530140391357848 digits (a count that itself has 19,728 digits)
     first:  21200...
     last:   ...305614986891826277507437428736
 
-    $ ends '9^9^9^9' --last 10
-    length: unknown
-    first:  unknown, as the tower is too tall (an exponent has more than 1,000,000 digits)
-    last:   ...1045865289
+An expression has whole numbers, `+`, `-`, `*`, `^` and parentheses. Powers come before products,
+and a tower is worked out from the top, so `2^3^4` is `2^81`. Sums and differences come last, and go
+from left to right. A number has no sign, and a subtraction that goes below zero is refused.
 
-    $ ends '2^136,279,841 − 1'
+You can paste an expression from an article, with its commas, `×` and `−`.
+
+    $ tmp/ends '2^136,279,841 − 1'
     length: 41,024,320 digits
     first:  88169432750383326555...
     last:   ...55076706219486871551
 
-Build it with `stet build -o tmp/ends`.
+A tower is *too tall* if one of its exponents has more than a million digits, or more than the limit
+that you set. Its length and first digits are then usually unknown, but you still get its last
+digits.
 
-An expression has whole numbers, `+`, `-`, `*`, `^` and parentheses. Put it in quotes, to keep the
-shell away from it. Powers come before products, and a tower is worked out from the top, so `2^3^4`
-is `2^81`. Sums and differences come last, and go from left to right. A number has no sign.
+    $ tmp/ends '9^9^9^9' --last 10
+    length: unknown
+    first:  unknown, as the tower is too tall (an exponent has more than 1,000,000 digits)
+    last:   ...1045865289
 
-You can paste an expression from an article. `×` (U+00D7) means `*`, and a true minus `−` (U+2212) or
-an en dash `–` (U+2013) means `-`. A no-break space (U+00A0), a thin space (U+2009) and a narrow
-no-break space (U+202F) each act as an ordinary space, so they can't stand inside a number. Other
-dashes and spaces beyond ASCII are refused. Commas may group the digits of any number.
+| Option | What it does | Default |
+|-|-|-|
+| `-f N`, `--first N` | It gives the first N digits. | 20 |
+| `-l N`, `--last N` | It gives the last N digits. | 20 |
+| `--full-length` | It gives all of a length that has over 50 digits itself, and not just its ends. | Off |
+| `--max-exponent-digits N` | It calls a tower too tall if an exponent has more than N digits. | 1000000 |
 
+The command exits with 0 when it has answered, even if the length or the first digits are unknown.
+It exits with 2 for a bad expression or option, or a subtraction that it refuses. It exits with 101
+if it can't write the answer, and with 102 if memory runs out.
+
+## How long it takes
+Most questions take milliseconds. These take longer:
+
+| What you ask for | Roughly how long |
+|-|-|
+| A sum of 10,000 powers, such as `1^200000+…+10000^200000` | 1 second |
+| `7^7^7^7`, whose exponent has 695,975 digits | 3 seconds |
+| A million last digits of `7^10^12` | 2 seconds |
+| A million first digits of `7^10^12` | 10 seconds |
+| `2^136279841-1 -f 41024320`, which is all of its digits | 11 seconds |
+| `2^136279841-1 -f 20000000`, which is about half of them | Over 2 minutes |
+| `(10^999999+7)^10^12` | 20 seconds |
+| `(10^10^12+1)^10^999999` | 2 minutes |
+| 10,000 last digits of `9^9^9^9` | 0.1 seconds |
+| 100,000 last digits of `9^9^9^9` | 10 seconds |
+| A million last digits of `9^9^9^9` | 11 minutes |
+| 3,000 last digits of a tower with 3,000 floors | 10 seconds |
+
+Each different exponent that's as long as that of `7^7^7^7`, or each term of a sum that has one,
+adds up to a few more seconds. Adding or subtracting a number of up to a million digits adds little.
+But as the table shows, a high power of a number that's a hair from a power of ten is slow, and so
+are many last digits of a tower.
+
+A sum of many powers can take minutes when dozens of its first digits cancel, or when thousands of
+digits are asked for. So can one that stands in an exponent or beside a too-tall tower, if most of
+it has no more than a million digits.
+
+Nothing checks that a request is within reach, so one for billions of digits may run for hours, or
+until memory runs out, with no warning.
+
+## Commas, signs and spaces
+The sign `×` (U+00D7) means `*`, and a true minus `−` (U+2212) or an en dash `–` (U+2013) means `-`.
+A no-break space (U+00A0), a thin space (U+2009) and a narrow no-break space (U+202F) each act as an
+ordinary space, so they can't stand inside a number. Other dashes and spaces beyond ASCII are
+refused. So is any other notation, such as `100!`, a superscript, a decimal point or the letter `x`.
+
+Commas may group the digits of any number in an expression, but not those of a count in an option.
 The groups after a number's first are all threes, or India's twos and then one last three, or at
 least two of one wider size (`1,0000,0000`). The first group is no longer than the second, and
 doesn't start with 0. Other commas are refused, as in `1,5`, `3,1416`, `00,125`, `1234,567,890` and
 `1,000,00,000`. That can't catch every slip or decimal comma: `12,34,567` and `6,022` are read as
-whole numbers, whatever was meant. Counts in options have no commas.
-
-| Option | What it sets |
-|-|-|
-| `-f N`, `--first N` | How many first digits to give (20) |
-| `-l N`, `--last N` | How many last digits to give (20) |
-| `--full-length` | Gives every digit of the length, which is otherwise shortened past 50 |
-| `--max-exponent-digits N` | A tower with a longer exponent is too tall (1,000,000) |
-
-It exits with 0 when it has answered, even for a tower that's too tall or a sum that's too close to
-call, and with 2 for a bad expression or option, or a subtraction that it refuses. It exits with 101
-if it can't write the answer, and 102 if memory runs out.
+whole numbers, whatever was meant.
 
 ## The limits of sums and differences
-A number is *short* if it has at most a million digits. Unless an exponent is too tall, these are
-answered in full:
+A number is *short* if it has at most a million digits, and *long* if it has more. Unless a tower in
+them is too tall, these are answered in full:
 1. A sum or difference of short numbers, which acts as its value written out would.
 2. A whole expression whose terms are each a short number times a power of ten, whatever carries,
    borrows or cancels, as in `10^10^12-1`. That goes by how a term is written, so it needn't cover
@@ -70,15 +113,17 @@ Many others are answered too. The rest end in one of these ways:
 | `9^9^9^9-1` | `first:  unknown, as the tower is too tall` |
 
 The first two are refusals. The second comes only with a too-tall tower, or where over 1,000 leading
-digits cancel. The last two still give the last digits, and the third gives the length if that's
-settled. A too-tall tower plus anything, or minus a short number, is never refused. Minus a long one,
-it may be, and equal long terms needn't cancel.
+digits cancel. The third means that the lower and upper bounds on the number begin differently. The
+last two still give the last digits, and the third gives the length if that's settled. A too-tall
+tower plus anything, or minus a short number, is never refused. Minus a long one, it may be, and
+equal long terms needn't cancel.
 
-If only a tower's length is unknown, it keeps its first digits, but for a borrow, when a number up to
-`10^10^999999` with no too-long exponent is added or subtracted. So `3*10^10^10^10-10^10^999999`
-begins 2999. That bound is for the default limit on exponents. A larger number may leave the sum too
-tall, or the difference refused. A tower with a long sum inside can also lose its first digits if
-1,000 0s or 9s follow them, as `(10^10^999999-1)^10+1` does.
+A too-tall tower still has its first digits if all that's under a too-long exponent makes a power of
+ten, as in `3*10^10^10^10`. Only its length is unknown. It keeps those digits, but for a borrow,
+when a number up to `10^10^999999` with no too-long exponent is added or subtracted. So
+`3*10^10^10^10-10^10^999999` begins 2999. That bound is for the default limit on exponents. A larger
+number may leave the sum too tall, or the difference refused. A tower with a long sum inside can
+also lose its first digits if 1,000 0s or 9s follow them, as `(10^10^999999-1)^10+1` does.
 
 ## How it works
 - **Last digits** are a remainder modulo a power of ten. Powers repeat in a cycle there, so an
@@ -90,27 +135,14 @@ tall, or the difference refused. A tower with a long sum inside can also lose it
 - **A sum** is bounded by numbers that are kept as a few blocks of digits, with any distance between
   them, so a borrow of a trillion digits costs nothing (src/sparse.stet, src/estimate.stet). Those
   bounds first settle each subtraction (src/settle.stet), and then give the length and first digits
-  (src/search.stet). Each of those makes a few tries, and then gives up.
-- **A sum of many terms** is first tried with rough bounds, which write out no term of more than some
-  10,000 digits. If those don't give the whole answer, it starts again (src/report.stet).
-
-Most questions take milliseconds. The beginning of `7^7^7^7` takes about 3 seconds, and each
-different exponent of that length, or each term of a sum that has one, adds up to a few more. A
-million first digits of `7^10^12` take about 10 seconds, and a million last digits 2. Adding or
-subtracting a short number adds little to that. But a high power of a number that's a hair from a
-power of ten is slow: `(10^999999+7)^10^12` takes about 20, and `(10^10^12+1)^10^999999` two minutes.
-
-A sum of 10,000 powers, such as `1^200000+…+10000^200000`, takes about a second. It can still take
-minutes when dozens of its first digits cancel, when thousands of digits are asked for, or when most
-of it is short and it stands in an exponent or beside a too-tall tower.
-
-Many last digits of a tower are much slower. For `9^9^9^9`, 10,000 take 0.1 seconds, 100,000 take 10
-and a million take 11 minutes. The last 3,000 digits of a tower with 3,000 floors take 10 seconds.
-Nothing checks that a request is within reach, so one for billions of digits may run for hours, or
-until memory runs out, with no warning.
+  (src/search.stet). Each of those makes a few tries, from cheap to costly, and then gives up
+  (src/plan.stet). A sum that's short is written out instead (src/shortness.stet).
+- **A sum of many terms** first gets a glance, which writes out no term of more than some 10,000
+  digits. If that doesn't give the whole answer, it starts again (src/plan.stet).
 
 ## What's proved, and what's tested
-Proved, for any expression and options, given that the library's big numbers and text are right:
+These are proved for any expression and options, given that the library's big numbers and text are
+right:
 - **Any answer that's printed is that of the full number,** as it's written in decimal.
   src/answer.stet gives the exact text, and the claim on `main` ties it to what was asked.
   - The last digits hold for any height and any bases, with their leading zeros.
@@ -159,3 +191,8 @@ that do get printed. So these are only tested:
 Stet's claims have no real numbers, so src/exponential.stet compares e^x with fractions through
 powers of 1 + 1/n. That's only a step in the proof, whose result is about whole numbers. The longer
 lemmas are in src/proofs/.
+
+To check it all, run `stet prove --thorough` and then `stet test --thorough --scripts`. The scripts
+need Python 3. One of the comparisons with Python can run alone:
+
+    $ PROGRAM=tmp/ends test/against_python.py test_sums
